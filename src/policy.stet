@@ -1,0 +1,66 @@
+// What an analyst chooses: the inactivity period, and each campaign's windows and priority.
+import json { Json }
+import ./contest { Ad, AdKind }
+
+// A length of time that's written as a whole number and a unit, such as 30d or 90m.
+pub data Span { length: Duration } where length >= 0s
+
+table Unit | suffix: Str | seconds: Int {
+  day      | "d"         | 86_400
+  hour     | "h"         | 3600
+  minute   | "m"         | 60
+  second   | "s"         | 1
+}
+
+pub Span is Shown {
+  fn text(self) -> Text {
+    unit = Unit.all.first_where(each => @length.micros() % (each.seconds * 1_000_000) == 0)
+      else return "{@length}"
+    "{@length.seconds() / unit.seconds}{unit.suffix}"
+  }
+}
+
+pub Span is FromText {
+  misfit = "must be a whole number and d, h, m or s, such as 7d"
+
+  fn read(text: Str) -> Span? {
+    unit = try Unit.all.first_where(each => text.ends_with(each.suffix))
+    digits = try text.strip_suffix(unit.suffix)
+    count = try Int.of(try digits.to_u64())
+    micros = try count.checked_mul(unit.seconds * 1_000_000)
+    Span { length: try Duration.checked_from_micros(micros) }
+  }
+}
+
+// Among eligible ads of one kind, the campaign with the higher priority wins.
+pub data Campaign { network: Text, click_window: Span, view_window: Span, priority: Int = 0 }
+
+pub data Policy { inactivity: Span, campaigns: Map<Text, Campaign> }
+  where inactivity.length > 0s, "the inactivity period can't be zero",
+    not campaigns.has(""), "a campaign's name can't be empty"
+
+pub Policy is Json
+
+// Unknown fields are refused, since a misspelled priority would move credit unnoticed.
+pub fn parse(source: [u8]) -> Policy { json.decode_strict<Policy>(source) }
+
+// Gives a view or a click its campaign's terms, or returns none if the campaign isn't listed.
+pub fn Policy.ad(self, campaign: Str, kind: AdKind, at: Moment) -> Ad? {
+  claim (result is none) == not @campaigns.has(campaign)
+  claim if result is some(ad) and @campaigns.get(campaign) is some(terms) {
+    ad.campaign == campaign
+      and ad.kind == kind
+      and ad.at == at
+      and ad.priority == terms.priority
+      and ad.window
+        == if kind is :view { terms.view_window.length } else { terms.click_window.length }
+  }
+
+  terms = try @campaigns.get(campaign)
+  window = match kind {
+    :view => terms.view_window
+    :click => terms.click_window
+  }
+
+  Ad { campaign, kind, at, window: window.length, priority: terms.priority }
+}

@@ -13,6 +13,8 @@ pub type Verdict =
   | won(turn: Moment)
   | beaten(turn: Moment, reason: Defeat, winner: Text)
   | outside_window(turn: Moment)
+  | user_was_active    // There was no turn to compete for.
+  | already_installed  // The user's first use, after the ad, wasn't an install.
 
 pub data Ruling { ad: Ad, verdict: Verdict }
 
@@ -98,6 +100,7 @@ pub fn judge(ads: [Ad], turn: Moment) -> Outcome {
         and best != i
         and winner == ads[best].campaign
         and explains(reason, ads[i], ads[best])
+      else => false
     }
   }
 

@@ -1,0 +1,12 @@
+// The things that happen to a user, which the library replays.
+
+pub type Money = Decimal(2)
+pub type Price = Money where it >= 0
+
+// A view or a click names its campaign.
+pub type Action = view(Text) | click(Text) | install | session | purchase(Price)
+
+pub data Event { at: Moment, user: Text, action: Action }
+
+// Whether it shows the user in the app. Seeing or clicking an ad doesn't keep anyone active.
+pub fn Event.is_use(self) -> Bool { @action is :install | :session | :purchase(_) }

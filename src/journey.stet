@@ -1,0 +1,111 @@
+// Moves one user through new, active, dormant and won back, and keeps the credit at each turn.
+import ./contest { Ad, AdKind, Ruling }
+import ./events { Event, Price }
+import ./policy { Policy }
+
+pub type Stage = new | active | dormant | won_back
+
+// A move into a stage. `credit` is the campaign that's responsible from then on, if any is.
+pub data Turn { at: Moment, stage: Stage, credit: Text? }
+
+pub data Purchase { at: Moment, amount: Price, credit: Text? }
+
+pub data UnknownCampaign { name: Text }
+
+pub type Journey {
+  inactivity: Duration,
+  pub readonly last_use: Moment? = none,
+  pub readonly turns: List<Turn> = [],
+  pub readonly purchases: List<Purchase> = [],
+  pub readonly reinstalls: Int = 0,
+  rulings: List<Ruling> = [],
+  waiting: List<Ad> = [],  // The ads that will compete for the next install or return.
+}
+
+// Returns none for someone who has only seen ads.
+pub fn Journey.stage(self) -> Stage? { @turns.last()?.stage }
+
+pub fn Journey.credit(self) -> Text? { (try @turns.last()).credit }
+
+// Returns when the user went dormant, or will if they stay away. Their credit can't change sooner.
+pub fn Journey.dormant_from(self) -> Moment? { (try @last_use) + @inactivity }
+
+// Replays one user's events, and then lets time pass until `now`.
+pub fn follow(policy: Policy, history: [Event], now: Moment) -> Journey {
+  require every i in 1..history.size { history[i - 1].at <= history[i].at }
+  require every event in history { event.at <= now }
+
+  var journey = Journey { inactivity: policy.inactivity.length }
+  for event in history {
+    journey.pass_time(event.at)
+    journey.apply(policy, event)
+  }
+
+  journey.pass_time(now)
+  journey
+}
+
+fn Journey.pass_time(edit self, now: Moment) {
+  last_use = @last_use else return
+  if @stage() != :dormant and now - last_use >= @inactivity {
+    @turns.push(Turn { at: last_use + @inactivity, stage: :dormant, credit: @credit() })
+  }
+}
+
+fn Journey.apply(edit self, policy: Policy, event: Event) {
+  match event.action {
+    :view(campaign) => @see(find_ad(policy, campaign, :view, event.at))
+    :click(campaign) => @see(find_ad(policy, campaign, :click, event.at))
+    :install => @install(event.at)
+    :session => @use_app(event.at)
+    :purchase(amount) => {
+      // A purchase may itself be the return, and then belongs to whoever won that.
+      @use_app(event.at)
+      @purchases.push(Purchase { at: event.at, amount, credit: @credit() })
+    }
+  }
+}
+
+fn find_ad(policy: Policy, campaign: Str, kind: AdKind, at: Moment) -> Ad {
+  policy.ad(campaign, kind, at) else fail UnknownCampaign { name: campaign }
+}
+
+fn Journey.see(edit self, take ad: Ad) {
+  match @stage() {
+    none | some(:dormant) => @waiting.push(ad)
+    some(:new | :active | :won_back) => @rulings.push(Ruling { ad, verdict: :user_was_active })
+  }
+}
+
+fn Journey.install(edit self, at: Moment) {
+  if @last_use is none {
+    @hold_contest(at, :new)
+    @last_use = at
+  } else {
+    @reinstalls += 1
+    @use_app(at)
+  }
+}
+
+fn Journey.use_app(edit self, at: Moment) {
+  match @stage() {
+    none => {
+      // They installed before the events begin, so none of these ads brought them.
+      @rulings.append(@waiting.map(ad => Ruling { ad, verdict: :already_installed }))
+      @waiting.clear()
+      @turns.push(Turn { at, stage: :active, credit: none })
+    }
+    some(:new | :won_back) => @turns.push(Turn { at, stage: :active, credit: @credit() })
+    some(:active) => {}
+    some(:dormant) => @hold_contest(at, :won_back)
+  }
+
+  @last_use = at
+}
+
+fn Journey.hold_contest(edit self, at: Moment, stage: Stage) {
+  outcome = contest.judge(@waiting, at)
+  @waiting.clear()
+  @turns.push(Turn { at, stage, credit: outcome.winner })
+  @rulings.extend(outcome.rulings)
+}

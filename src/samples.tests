@@ -1,0 +1,28 @@
+// A policy and short ways to write events, for the tests.
+import ./events { Action, Event }
+import ./policy { Campaign, Policy, Span }
+
+pub fn day(n: Int) -> Moment { Moment.epoch() + 24h * n }
+
+fn campaign(network: Str, priority: Int) -> Campaign {
+  Campaign {
+    network,
+    click_window: Span { length: 168h },
+    view_window: Span { length: 48h },
+    priority,
+  }
+}
+
+// Clicks count for 7 days and views for 2, and a user is dormant after 30.
+pub fn sample_policy() -> Policy {
+  campaigns = Map<Text, Campaign>.of_pairs([
+    ("search", campaign("Findr", 0)),
+    ("social", campaign("Chatter", 0)),
+    ("video", campaign("Reelio", 1)),
+  ])
+  Policy { inactivity: Span { length: 720h }, campaigns }
+}
+
+pub fn on(n: Int, take action: Action, user: Str = "ann") -> Event {
+  Event { at: day(n), user, action }
+}

@@ -15,8 +15,14 @@ pub type Verdict =
   | outside_window(turn: Moment)
   | user_was_active    // There was no turn to compete for.
   | already_installed  // The user's first use, after the ad, wasn't an install.
+  | expired            // Its window has closed, and no install or return has followed.
+  | pending            // Its window is still open, and it may yet win.
+
+pub fn Verdict.is_rejection(self) -> Bool { self is not :won(_) | :pending }
 
 pub data Ruling { ad: Ad, verdict: Verdict }
+
+pub fn Ad.window_end(self) -> Moment { @at + @window }
 
 // A window includes the ad's own instant and not its end, so a window of zero admits nothing.
 pub fn Ad.is_eligible(self, turn: Moment) -> Bool {

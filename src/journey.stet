@@ -14,11 +14,12 @@ pub data UnknownCampaign { name: Text }
 
 pub type Journey {
   inactivity: Duration,
+  as_of: Moment,
   pub readonly last_use: Moment? = none,
   pub readonly turns: List<Turn> = [],
   pub readonly purchases: List<Purchase> = [],
   pub readonly reinstalls: Int = 0,
-  rulings: List<Ruling> = [],
+  settled: List<Ruling> = [],
   waiting: List<Ad> = [],  // The ads that will compete for the next install or return.
 }
 
@@ -30,12 +31,25 @@ pub fn Journey.credit(self) -> Text? { (try @turns.last()).credit }
 // Returns when the user went dormant, or will if they stay away. Their credit can't change sooner.
 pub fn Journey.dormant_from(self) -> Moment? { (try @last_use) + @inactivity }
 
+// Returns the ad that would take the credit if the user installed or came back right now.
+pub fn Journey.front_runner(self) -> Ad? { @waiting[try contest.find_winner(@waiting, @as_of)] }
+
+// Returns a ruling on each of the user's views and clicks, in the order of their events.
+pub fn Journey.rulings(self) -> List<Ruling> {
+  unsettled = @waiting.map(ad => Ruling {
+    ad,
+    verdict: if ad.is_eligible(@as_of) { :pending } else { :expired },
+  })
+
+  @settled + unsettled
+}
+
 // Replays one user's events, and then lets time pass until `now`.
 pub fn follow(policy: Policy, history: [Event], now: Moment) -> Journey {
   require every i in 1..history.size { history[i - 1].at <= history[i].at }
   require every event in history { event.at <= now }
 
-  var journey = Journey { inactivity: policy.inactivity.length }
+  var journey = Journey { inactivity: policy.inactivity.length, as_of: now }
   for event in history {
     journey.pass_time(event.at)
     journey.apply(policy, event)
@@ -73,7 +87,7 @@ fn find_ad(policy: Policy, campaign: Str, kind: AdKind, at: Moment) -> Ad {
 fn Journey.see(edit self, take ad: Ad) {
   match @stage() {
     none | some(:dormant) => @waiting.push(ad)
-    some(:new | :active | :won_back) => @rulings.push(Ruling { ad, verdict: :user_was_active })
+    some(:new | :active | :won_back) => @settled.push(Ruling { ad, verdict: :user_was_active })
   }
 }
 
@@ -91,7 +105,7 @@ fn Journey.use_app(edit self, at: Moment) {
   match @stage() {
     none => {
       // They installed before the events begin, so none of these ads brought them.
-      @rulings.append(@waiting.map(ad => Ruling { ad, verdict: :already_installed }))
+      @settled.append(@waiting.map(ad => Ruling { ad, verdict: :already_installed }))
       @waiting.clear()
       @turns.push(Turn { at, stage: :active, credit: none })
     }
@@ -107,5 +121,5 @@ fn Journey.hold_contest(edit self, at: Moment, stage: Stage) {
   outcome = contest.judge(@waiting, at)
   @waiting.clear()
   @turns.push(Turn { at, stage, credit: outcome.winner })
-  @rulings.extend(outcome.rulings)
+  @settled.extend(outcome.rulings)
 }

@@ -5,7 +5,7 @@ fn after(days: Int, history: [Event]) -> Journey { follow(sample_policy(), histo
 
 fn turn(n: Int, stage: Stage, take credit: Text?) -> Turn { Turn { at: day(n), stage, credit } }
 
-fn Journey.verdicts(self) -> List<Verdict> { @rulings.map(ruling => ruling.verdict) }
+fn Journey.verdicts(self) -> List<Verdict> { @rulings().map(ruling => ruling.verdict) }
 
 test "a user goes through every stage, and each purchase follows the credit" {
   journey = after(60, [
@@ -68,6 +68,23 @@ test "someone who was using the app before any install is never new" {
 test "ads alone make nobody a user" {
   journey = after(99, [on(0, :click("search"))])
   expect journey.stage() is none and journey.credit() is none and journey.dormant_from() is none
+}
+
+test "the front runner changes as windows close" {
+  history = [on(0, :install), on(30, :click("search")), on(36, :view("video"))]
+  expect after(36, history).front_runner()?.campaign == "search"
+  expect after(36, history).verdicts() == [:pending, :pending]
+  expect after(37, history).front_runner()?.campaign == "video"
+  expect after(37, history).verdicts() == [:expired, :pending]
+  expect after(38, history).front_runner() is none
+  expect after(38, history).verdicts() == [:expired, :expired]
+}
+
+test "an ad competes for one turn only, however long its window" {
+  brief = Policy { ..sample_policy(), inactivity: policy.Span { length: 24h } }
+  journey = follow(brief, [on(0, :click("search")), on(0, :install), on(2, :session)], day(3))
+  expect journey.turns.map(each => each.credit) == ["search", "search", none, none]
+  expect journey.front_runner() is none
 }
 
 test "a campaign that the policy doesn't list is refused" {

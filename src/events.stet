@@ -10,3 +10,15 @@ pub data Event { at: Moment, user: Text, action: Action }
 
 // Whether it shows the user in the app. Seeing or clicking an ad doesn't keep anyone active.
 pub fn Event.is_use(self) -> Bool { @action is :install | :session | :purchase(_) }
+
+// Events replay in this order. At one instant, ads come before the install that they led to, and
+// that before any use of the app, so the order of the input can't move credit.
+pub fn Event.order(self) -> (Moment, Int) {
+  step = match @action {
+    :view(_) | :click(_) => 0
+    :install => 1
+    :session | :purchase(_) => 2
+  }
+
+  (@at, step)
+}

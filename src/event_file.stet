@@ -1,0 +1,84 @@
+// Reads events from CSV, with the columns time, user, event, campaign and amount.
+import csv
+import time
+import ./events { Action, Event, Money, Price }
+
+// A time as an analyst writes it: in RFC 3339, or as a date, which means that day's start in UTC.
+pub data When { moment: Moment }
+
+pub When is Shown {
+  fn text(self) -> Text { time.Timestamp.of(@moment).text() }
+}
+
+pub When is FromText {
+  misfit = "must be a time such as 2027-01-05T09:30:00Z, or a date"
+
+  fn read(text: Str) -> When? {
+    When { moment: try (time.parse(text) else time.parse("{text}T00:00:00Z")) }
+  }
+}
+
+// A cell that the event has no use for is refused too, since it may be lost revenue or a lost
+// claim.
+pub table Mistake | message: Str {
+  no_user         | "the user is missing"
+  no_campaign     | "a view or a click needs a campaign"
+  stray_campaign  | "only a view or a click can have a campaign"
+  no_amount       | "a purchase needs an amount"
+  stray_amount    | "only a purchase can have an amount"
+  negative_amount | "an amount can't be negative"
+}
+
+pub data BadRow { line: Int, mistake: Mistake }
+
+pub BadRow is Shown {
+  fn text(self) -> Text { "line {@line}: {@mistake.message}" }
+}
+
+type Kind = view | click | install | session | purchase
+data Row { time: When, user: Text, event: Kind, campaign: Text?, amount: Money? }
+
+Row is csv.Csv
+
+// Returns the events in the order of their rows. Other columns are ignored.
+pub fn parse(text: Str) -> List<Event> {
+  var reader = csv.named_reader(text, ','), log = List<Event>()
+  reader.rename_columns(name => name.trim().lower_ascii())
+  for name in csv.column_names<Row>() {
+    if not reader.names.has(name) { fail MissingColumn { name } }
+  }
+
+  while reader.next() {
+    // A spreadsheet saves a blank row as commas.
+    if reader.row.all(cell => cell.is_blank()) { continue }
+    row = reader.decode<Row>(csv.RecordOptions { trim_cells: true })
+    event = row.to_event() catch mistake { fail BadRow { line: reader.line, mistake } }
+    log.push(event)
+  }
+
+  log
+}
+
+pub data MissingColumn { name: Text }
+
+pub MissingColumn is Shown {
+  fn text(self) -> Text { "the first row has no column named {@name}" }
+}
+
+fn Row.to_event(self) -> Event {
+  if @user.is_empty() { fail Mistake.no_user }
+  if @campaign is not none and @event is not :view | :click { fail Mistake.stray_campaign }
+  if @amount is not none and @event is not :purchase { fail Mistake.stray_amount }
+  action: Action = match @event {
+    :view => :view(@campaign else fail Mistake.no_campaign)
+    :click => :click(@campaign else fail Mistake.no_campaign)
+    :install => :install
+    :session => :session
+    :purchase => {
+      amount = @amount else fail Mistake.no_amount
+      :purchase(Price.of(amount) else fail Mistake.negative_amount)
+    }
+  }
+
+  Event { at: @time.moment, user: @user, action }
+}

@@ -1,0 +1,69 @@
+import ./samples { on }
+
+const header = "time,user,event,campaign,amount\n"
+
+fn complaint(text: Str) -> Text {
+  _ = parse(text) catch e { return "{e}" }
+  "accepted"
+}
+
+test "each kind of event is read" {
+  rows = """
+    1970-01-01,ann,view,video,
+    1970-01-02T00:00:00Z,ann,click,search,
+    1970-01-03T02:00:00+02:00,bob,install,,
+    1970-01-04,ann,session,,
+    1970-01-05,ann,purchase,,4.5
+    """
+  expect parse(header + rows) == [
+    on(0, :view("video")),
+    on(1, :click("search")),
+    on(2, :install, user: "bob"),
+    on(3, :session),
+    on(4, :purchase(4.50)),
+  ]
+}
+
+test "a spreadsheet's file is read, whatever its other columns" {
+  text = "\u{feff}Event, User,Note,Time,Amount,Campaign\r\n,,,,,\r\ninstall, ann ,\"a, b\",1970-01-01, , \r\n"
+  expect parse(text) == [on(0, :install)]
+}
+
+test "a header is needed, and rows aren't" {
+  expect parse(header).is_empty()
+  expect parse("") fails MissingColumn { name: "time" }
+  expect parse("time,user,event,campaign\n") fails MissingColumn { name: "amount" }
+}
+
+test "a row that doesn't fit its event is refused" {
+  (cells, mistake) = each(
+    (" ,install,,", Mistake.no_user),
+    ("ann,click,,", Mistake.no_campaign),
+    ("ann,view,,", Mistake.no_campaign),
+    ("ann,install,search,", Mistake.stray_campaign),
+    ("ann,purchase,,", Mistake.no_amount),
+    ("ann,session,,5", Mistake.stray_amount),
+    ("ann,purchase,,-0.01", Mistake.negative_amount),
+  )
+  expect complaint("{header}\n1970-01-01,{cells}") == "line 3: {mistake.message}"
+}
+
+test "a cell that can't be read exactly is refused, with its line" {
+  row = each(
+    "2027-02-30,ann,install,,",
+    "2027-01-05T09:30:00,ann,install,,",
+    "2027-01-05,ann,uninstall,,",
+    "2027-01-05,ann,purchase,,1.005",
+    "2027-01-05,ann,purchase,,99999999999999999999",
+    "2027-01-05,ann,purchase,,1,50",
+  )
+  expect complaint(header + row).contains("line 2")
+}
+
+test "damaged input is read or refused, and never panics" (position: u16, new_byte: u8?) {
+  var input =
+    copy "{header}2027-01-05T09:30:00+01:00,\"ann\",click,a,\n2027-01-06,ann,purchase,,4.99\n".bytes
+  index = Int(position) % input.size
+  if new_byte is some(byte) { input[index] = byte } else { input.truncate(index) }
+  expect not complaint(input.utf8_lossy()).is_empty()
+}

@@ -12,6 +12,8 @@ import ./totals { RevenueTooLarge }
 // Says which campaign gets credit for each app user, and why the others don't.
 type Command =
   | totals(Options)  // users and revenue for each campaign
+  | users(Options)   // who has the credit for each user, and when that can change
+  | claims(Options)  // the verdict on each view and click, with its reason
 
 data Options {
   policy: cli.File,  // the windows, priorities and inactivity period, in JSON
@@ -25,12 +27,18 @@ Options is cli.Cli { policy as "POLICY", events as "EVENTS", at as "--at TIME" }
 // Each case holds the message for the user.
 type Failure = bad_input(Text) | read_failed(Text) | write_failed(Text)
 
+fn Command.options(self) -> Options {
+  match self {
+    :totals(options) | :users(options) | :claims(options) => options
+  }
+}
+
 fn read_text(file: cli.File) -> Text {
   io.read_text(file.path()) catch e { fail Failure.read_failed("{e}") }
 }
 
 fn render(command: Command) -> Text {
-  :totals(options) = command
+  options = command.options()
   (policy_text, events_text) = (read_text(options.policy), read_text(options.events))
   terms = policy.parse(policy_text) catch e { fail Failure.bad_input("policy: {e}") }
   log = event_file.parse(events_text) catch e { fail Failure.bad_input("events: {e}") }
@@ -44,7 +52,13 @@ fn render(command: Command) -> Text {
     })
   }
 
-  "As of {When { moment: as_of }}\n\n" + sheets.totals_sheet(terms, report).to_table()
+  sheet = match command {
+    :totals(_) => sheets.totals_sheet(terms, report)
+    :users(_) => sheets.users_sheet(report.users)
+    :claims(_) => sheets.claims_sheet(terms, report.users)
+  }
+
+  "As of {When { moment: as_of }}\n\n" + sheet.to_table()
 }
 
 fn run(command: Command) {

@@ -57,6 +57,39 @@ test "totals at an earlier time" with scenarios {
   )
 }
 
+test "users" with scenarios {
+  expect_output(
+    "users policy events",
+    """
+      As of 2026-04-21T07:45:00Z
+
+      user  stage          credit     can change                                     front runner
+      ann   active         come-back  on return, if away until 2026-05-21T07:45:00Z
+      bob   dormant        (none)     on return                                      spring-feed until 2026-04-26T08:00:00Z
+      cho   not installed  (none)     on install
+      """,
+  )
+}
+
+test "claims" with scenarios {
+  expect_output(
+    "claims policy events",
+    """
+      As of 2026-04-21T07:45:00Z
+
+      user  time                  ad     campaign      network  verdict   reason
+      ann   2026-03-01T09:00:00Z  click  brand-search  Findr    rejected  spring-feed has a later ad
+      ann   2026-03-02T18:30:00Z  click  spring-feed   Chatter  won       best claim on the install or return at 2026-03-03T08:05:00Z
+      ann   2026-03-03T08:00:00Z  view   come-back     Reelio   rejected  spring-feed has a click, which beats any view
+      ann   2026-03-20T10:00:00Z  click  come-back     Reelio   rejected  the user was already active
+      ann   2026-04-20T19:00:00Z  click  come-back     Reelio   won       best claim on the install or return at 2026-04-20T19:02:00Z
+      bob   2026-03-01T11:00:00Z  click  brand-search  Findr    rejected  its 7d window had closed by 2026-03-10T11:00:00Z
+      bob   2026-04-19T08:00:00Z  click  spring-feed   Chatter  pending   can win an install or return before 2026-04-26T08:00:00Z
+      cho   2026-04-18T14:00:00Z  view   spring-feed   Chatter  rejected  its 1d window closed with no install or return
+      """,
+  )
+}
+
 test "bad input exits with 1, and prints no report" with scenarios {
   with_example(() => {
     write_file("events", header + "2026-03-01,ann,click,radio,\n")

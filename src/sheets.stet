@@ -1,7 +1,11 @@
 // Lays a report out as rows and columns, for the command to print.
+import time
 import unicode { Align }
-import ./credit { Report }
-import ./policy { Policy }
+import ./contest { Ad, Defeat, Ruling }
+import ./credit { Report, User }
+import ./event_file { When }
+import ./journey { Journey, Stage }
+import ./policy { Policy, Span }
 import ./totals { Total }
 
 type Column { heading: Text, align: Align }
@@ -12,6 +16,22 @@ fn words(heading: Str) -> Column { Column { heading, align: :left } }
 fn numbers(heading: Str) -> Column { Column { heading, align: :right } }
 
 fn credit_cell(campaign: Text?) -> Text { campaign else "(none)" }
+
+// A very long window can end later than a timestamp can say.
+fn time_cell(moment: Moment) -> Text {
+  if time.Timestamp.of(moment).moment() < moment {
+    "after the year 9999"
+  } else {
+    "{When { moment }}"
+  }
+}
+
+table stage_cell(stage: Stage) -> Str {
+  :new      => "new"
+  :active   => "active"
+  :dormant  => "dormant"
+  :won_back => "won back"
+}
 
 // Has a row for every campaign in the policy, even one that won nothing.
 pub fn totals_sheet(policy: Policy, report: Report) -> Sheet {
@@ -48,6 +68,90 @@ fn total_cells(name: Str, network: Str, total: Total) -> List<Text> {
     "{total.purchases}",
     "{total.revenue}",
   ]
+}
+
+pub fn users_sheet(users: [User]) -> Sheet {
+  Sheet {
+    columns: [
+      words("user"),
+      words("stage"),
+      words("credit"),
+      words("can change"),
+      words("front runner"),
+    ],
+    rows: users.map(user => [
+      user.id,
+      user.journey.stage().map(stage_cell) else "not installed",
+      credit_cell(user.journey.credit()),
+      next_change(user.journey),
+      user.journey.front_runner().map(ad => "{ad.campaign} until {time_cell(ad.window_end())}")
+        else "",
+    ]),
+  }
+}
+
+fn next_change(followed: Journey) -> Text {
+  from = followed.dormant_from() else return "on install"
+  if followed.stage() == :dormant {
+    "on return"
+  } else {
+    "on return, if away until {time_cell(from)}"
+  }
+}
+
+pub fn claims_sheet(policy: Policy, users: [User]) -> Sheet {
+  Sheet {
+    columns: [
+      words("user"),
+      words("time"),
+      words("ad"),
+      words("campaign"),
+      words("network"),
+      words("verdict"),
+      words("reason"),
+    ],
+    rows: users.flat_map(
+      user => user.journey.rulings().map(ruling => claim_cells(policy, user.id, ruling))
+    ),
+  }
+}
+
+fn claim_cells(policy: Policy, user: Str, ruling: Ruling) -> List<Text> {
+  ad = ruling.ad
+  terms = policy.campaigns.get(ad.campaign) else panic("the report was made with this policy")
+  verdict = if ruling.verdict.is_rejection() {
+    "rejected"
+  } else if ruling.verdict is :pending {
+    "pending"
+  } else {
+    "won"
+  }
+
+  [user, time_cell(ad.at), ad.kind.name, ad.campaign, terms.network, verdict, reason_cell(ruling)]
+}
+
+fn reason_cell(ruling: Ruling) -> Text {
+  match ruling.verdict {
+    :won(turn) => "best claim on the install or return at {time_cell(turn)}"
+    :beaten(_, defeat, winner) => defeat_text(defeat, winner)
+    :outside_window(turn) => "its {window_text(ruling.ad)} had closed by {time_cell(turn)}"
+    :user_was_active => "the user was already active"
+    :already_installed => "the user already had the app"
+    :expired => "its {window_text(ruling.ad)} closed with no install or return"
+    :pending => "can win an install or return before {time_cell(ruling.ad.window_end())}"
+  }
+}
+
+fn window_text(ad: Ad) -> Text { "{Span { length: ad.window }} window" }
+
+fn defeat_text(defeat: Defeat, winner: Str) -> Text {
+  match defeat {
+    :view_against_click => "{winner} has a click, which beats any view"
+    :lower_priority => "{winner} has a higher priority"
+    :less_recent => "{winner} has a later ad"
+    :later_name => "tied with {winner}, whose name sorts first"
+    :duplicate => "repeats the ad that won"
+  }
 }
 
 pub fn Sheet.to_table(take self) -> Text {

@@ -11,14 +11,17 @@ import ./totals { RevenueTooLarge }
 
 // Says which campaign gets credit for each app user, and why the others don't.
 type Command =
-  | totals(Options)  // users and revenue for each campaign
-  | users(Options)   // who has the credit for each user, and when that can change
-  | claims(Options)  // the verdict on each view and click, with its reason
+  | totals(Options)     // users and revenue for each campaign
+  | users(Options)      // who has the credit for each user, and when that can change
+  | claims(Options)     // the verdict on each view and click, with its reason
+  | turns(Options)      // each user's moves through new, active, dormant and won back
+  | purchases(Options)  // the campaign that each purchase is credited to
 
 data Options {
   policy: cli.File,  // the windows, priorities and inactivity period, in JSON
   events: cli.File,  // the events, in CSV
   at: When?,         // report as of this time, and not the last event's
+  csv: Bool,         // print CSV for a spreadsheet, and not a table
 }
 
 Command is cli.Cli
@@ -29,7 +32,8 @@ type Failure = bad_input(Text) | read_failed(Text) | write_failed(Text)
 
 fn Command.options(self) -> Options {
   match self {
-    :totals(options) | :users(options) | :claims(options) => options
+    :totals(options) | :users(options) | :claims(options) | :turns(options) | :purchases(options) =>
+      options
   }
 }
 
@@ -56,8 +60,11 @@ fn render(command: Command) -> Text {
     :totals(_) => sheets.totals_sheet(terms, report)
     :users(_) => sheets.users_sheet(report.users)
     :claims(_) => sheets.claims_sheet(terms, report.users)
+    :turns(_) => sheets.turns_sheet(report.users)
+    :purchases(_) => sheets.purchases_sheet(report.users)
   }
 
+  if options.csv { return sheet.to_csv() }
   "As of {When { moment: as_of }}\n\n" + sheet.to_table()
 }
 

@@ -90,6 +90,52 @@ test "claims" with scenarios {
   )
 }
 
+test "turns" with scenarios {
+  expect_output(
+    "turns policy events",
+    """
+      As of 2026-04-21T07:45:00Z
+
+      user  time                  stage     credit
+      ann   2026-03-03T08:05:00Z  new       spring-feed
+      ann   2026-03-04T12:00:00Z  active    spring-feed
+      ann   2026-04-03T12:00:00Z  dormant   spring-feed
+      ann   2026-04-20T19:02:00Z  won back  come-back
+      ann   2026-04-21T07:45:00Z  active    come-back
+      bob   2026-03-10T11:00:00Z  new       (none)
+      bob   2026-03-11T20:00:00Z  active    (none)
+      bob   2026-04-10T20:00:00Z  dormant   (none)
+      """,
+  )
+}
+
+test "purchases" with scenarios {
+  expect_output(
+    "purchases policy events",
+    """
+      As of 2026-04-21T07:45:00Z
+
+      user  time                  amount  credit
+      ann   2026-03-04T12:00:00Z    4.99  spring-feed
+      ann   2026-04-21T07:45:00Z   19.99  come-back
+      bob   2026-03-11T20:00:00Z    2.50  (none)
+      """,
+  )
+}
+
+test "totals in CSV have no total row" with scenarios {
+  expect_output(
+    "totals policy events --csv",
+    """
+      campaign,network,new,won back,users held,rejected ads,purchases,revenue
+      brand-search,Findr,0,0,0,2,0,0.00
+      spring-feed,Chatter,1,0,0,1,1,4.99
+      come-back,Reelio,0,1,1,2,1,19.99
+      "(none)","","1","0","1","0","1","2.50"
+      """,
+  )
+}
+
 test "bad input exits with 1, and prints no report" with scenarios {
   with_example(() => {
     write_file("events", header + "2026-03-01,ann,click,radio,\n")

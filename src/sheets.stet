@@ -1,4 +1,5 @@
 // Lays a report out as rows and columns, for the command to print.
+import csv
 import time
 import unicode { Align }
 import ./contest { Ad, Defeat, Ruling }
@@ -99,6 +100,30 @@ fn next_change(followed: Journey) -> Text {
   }
 }
 
+pub fn turns_sheet(users: [User]) -> Sheet {
+  Sheet {
+    columns: [words("user"), words("time"), words("stage"), words("credit")],
+    rows: users.flat_map(user => user.journey.turns.map(turn => [
+      user.id,
+      time_cell(turn.at),
+      stage_cell(turn.stage),
+      credit_cell(turn.credit),
+    ])),
+  }
+}
+
+pub fn purchases_sheet(users: [User]) -> Sheet {
+  Sheet {
+    columns: [words("user"), words("time"), numbers("amount"), words("credit")],
+    rows: users.flat_map(user => user.journey.purchases.map(purchase => [
+      user.id,
+      time_cell(purchase.at),
+      "{purchase.amount}",
+      credit_cell(purchase.credit),
+    ])),
+  }
+}
+
 pub fn claims_sheet(policy: Policy, users: [User]) -> Sheet {
   Sheet {
     columns: [
@@ -159,4 +184,12 @@ pub fn Sheet.to_table(take self) -> Text {
   rows.insert(0, @columns.map(column => column.heading))
   if @total_row is some(row) { rows.push(row) }
   unicode.format_table(rows, @columns.map(column => column.align))
+}
+
+// Leaves out the total row, so that summing a column doesn't count everything twice.
+pub fn Sheet.to_csv(self) -> Text {
+  var writer = csv.Writer.for_people(',', line_ending: :lf)
+  writer.write_row(@columns.map(column => column.heading))
+  for row in @rows { writer.write_row(row) }
+  writer.take_text()
 }

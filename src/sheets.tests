@@ -28,3 +28,9 @@ test "a time past the last timestamp isn't shown as that timestamp" {
   expect time_cell(last) == "9999-12-31T23:59:59.999999Z"
   expect time_cell(last + 1us) == "after the year 9999"
 }
+
+test "an id can't break a row, or run as a formula" {
+  report = credit.replay(sample_policy(), [on(0, :install, user: "=1,\n2")], day(0))
+  expect turns_sheet(report.users).to_table().lines().size == 2
+  expect csv.rows(turns_sheet(report.users).to_csv(), ',')[1][0] == "'=1,\n2"
+}

@@ -1,0 +1,44 @@
+#!/bin/sh
+# Runs every report of the built program, $PROGRAM, on half a million events in no order, a fifth of
+# them for one user. Each report has to account for all the revenue, claims or users.
+set -eu
+
+awk 'BEGIN {
+  printf "{\"inactivity\": \"30d\", \"campaigns\": {"
+  for (c = 0; c < 500; c++) {
+    printf "%s\"c%d\": {\"network\": \"n%d\", \"priority\": %d, ", c ? ", " : "", c, c % 3, c % 4
+    printf "\"click_window\": \"7d\", \"view_window\": \"1d\"}"
+  }
+  print "}}"
+}' > policy.json
+
+awk -v rows="${ROWS:-500000}" 'function below(n) { return int(rand() * n) }
+BEGIN {
+  srand(1)
+  split("view view click install session purchase", kinds)
+  print "time,user,event,campaign,amount"
+  print "2026-12-28T23:00:00Z,busy,install,,"
+  for (i = 0; i < rows; i++) {
+    user = i % 5 ? "u" below(rows / 10) : "busy"
+    kind = user == "busy" ? "click" : kinds[1 + below(6)]
+    campaign = kind == "view" || kind == "click" ? "c" below(500) : ""
+    amount = kind == "purchase" ? sprintf("%d.%02d", below(100), below(100)) : ""
+    printf "2026-%02d-%02dT%02d:00:00Z,", 1 + below(12), 1 + below(28), below(24)
+    print user "," kind "," campaign "," amount
+  }
+}' > events.csv
+
+for report in totals users claims turns purchases; do
+  "$PROGRAM" $report policy.json events.csv --csv > quoted
+  tr -d '"' < quoted > $report.out
+done
+
+cents() { awk -F, -v n="$2" 'NR > 1 { sub(/\./, "", $n); s += $n } END { printf "%.0f", s }' "$1"; }
+rows() { tail -n +2 "$1" | wc -l; }
+expect_same() { [ "$2" -eq "$3" ] || { echo "$1: expected $2, but got $3"; exit 1; }; }
+
+expect_same "revenue in totals" "$(cents events.csv 5)" "$(cents totals.out 8)"
+expect_same "revenue in purchases" "$(cents events.csv 5)" "$(cents purchases.out 3)"
+expect_same claims "$(grep -Ec ',(view|click),' events.csv)" "$(rows claims.out)"
+expect_same users "$(tail -n +2 events.csv | cut -d, -f2 | sort -u | wc -l)" "$(rows users.out)"
+expect_same "users who are new twice" 0 "$(grep ',new,' turns.out | cut -d, -f1 | uniq -d | wc -l)"

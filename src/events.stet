@@ -11,6 +11,10 @@ pub data Event { at: Moment, user: Text, action: Action }
 // Whether it shows the user in the app. Seeing or clicking an ad doesn't keep anyone active.
 pub fn Event.is_use(self) -> Bool { @action is :install | :session | :purchase(_) }
 
+pub spec fn Event.cents(self) -> Int {
+  if @action is :purchase(amount) { amount.units } else { 0 }
+}
+
 // Events replay in this order. At one instant, ads come before the install that they led to, and
 // that before any use of the app, so the order of the input can't move credit.
 pub fn Event.order(self) -> (Moment, Int) {

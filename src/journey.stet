@@ -44,13 +44,25 @@ pub fn Journey.rulings(self) -> List<Ruling> {
   @settled + unsettled
 }
 
+pub spec fn Journey.cents(self) -> Int { @purchases.sum(purchase => purchase.amount.units) }
+
 // Replays one user's events, and then lets time pass until `now`.
 pub fn follow(policy: Policy, history: [Event], now: Moment) -> Journey {
   require every i in 1..history.size { history[i - 1].at <= history[i].at }
   require every event in history { event.at <= now }
 
+  // No purchase is lost or counted twice, and no ad goes without a verdict.
+  claim if succeeds { result.cents() == history.sum(event => event.cents()) }
+  claim if succeeds {
+    result.rulings().size == history.count(event => not event.is_use())
+  }
+
   var journey = Journey { inactivity: policy.inactivity.length, as_of: now }
-  for event in history {
+  for done, event in history {
+    invariant journey.cents() == history[..done].sum(each => each.cents())
+    invariant journey.settled.size + journey.waiting.size
+      == history[..done].count(each => not each.is_use())
+
     journey.pass_time(event.at)
     journey.apply(policy, event)
   }

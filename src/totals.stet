@@ -15,18 +15,44 @@ pub data RevenueTooLarge {}
 
 // What no campaign was credited with is under the key none.
 pub type Totals { by_credit: Map<Text?, Total> = Map(), pub readonly overall: Total = Total {} }
+  // The campaigns' revenue and the uncredited revenue add up to the whole.
+  claim @by_credit.values().sum(total => total.revenue.units) == @overall.revenue.units
 
 pub fn Totals.new() -> Totals { Totals {} }
 
 // Returns a campaign's total, or for none, what no campaign was credited with.
 pub fn Totals.of(self, credit: Text?) -> Total { @by_credit.get(credit) else Total {} }
 
+pub spec fn Totals.cents(self, credit: Text?) -> Int { @of(credit).revenue.units }
+
+pub spec fn cents_for(purchases: [Purchase], credit: Text?) -> Int {
+  purchases.sum(purchase => if purchase.credit == credit { purchase.amount.units } else { 0 })
+}
+
 pub fn Totals.add_user(edit self, user: Journey) {
-  for purchase in user.purchases {
+  claim if succeeds {
+    @overall.revenue.units == old @overall.revenue.units + user.cents()
+  }
+
+  // Each purchase goes to the campaign that it's credited to, and to no other.
+  claim if succeeds {
+    every credit: Text? {
+      @cents(credit) == (old self).cents(credit) + cents_for(user.purchases, credit)
+    }
+  }
+
+  for done, purchase in user.purchases {
+    invariant every credit: Text? {
+      @cents(credit) == (old self).cents(credit) + cents_for(user.purchases[..done], credit)
+    }
+
     @add(purchase.credit, Total { purchases: 1, revenue: purchase.amount })
   }
 
+  spec paid = self
   for turn in user.turns {
+    invariant every credit: Text? { @cents(credit) == paid.cents(credit) }
+
     match turn.stage {
       :new => @add(turn.credit, Total { new_users: 1 })
       :won_back => @add(turn.credit, Total { win_backs: 1 })
@@ -35,6 +61,8 @@ pub fn Totals.add_user(edit self, user: Journey) {
   }
 
   for ruling in user.rulings() {
+    invariant every credit: Text? { @cents(credit) == paid.cents(credit) }
+
     if ruling.verdict.is_rejection() { @add(ruling.ad.campaign, Total { rejected_ads: 1 }) }
   }
 
@@ -42,6 +70,17 @@ pub fn Totals.add_user(edit self, user: Journey) {
 }
 
 fn Totals.add(edit self, credit: Text?, more: Total) {
+  claim if succeeds {
+    @overall.revenue.units == old @overall.revenue.units + more.revenue.units
+  }
+
+  claim if succeeds {
+    every other: Text? {
+      @cents(other)
+        == (old self).cents(other) + if other == credit { more.revenue.units } else { 0 }
+    }
+  }
+
   overall = @overall.plus(more)
   @by_credit[credit] = @of(credit).plus(more)
   @overall = overall

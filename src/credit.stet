@@ -1,13 +1,25 @@
 // The library's entry point: replays everyone's events under a policy.
+
+must only panic explicitly
+
 import ./events { Event }
 import ./journey { Journey }
 import ./policy { Policy }
+import ./rules
 import ./totals { Totals }
 
 pub data User { id: Text, journey: Journey }
 
 // `users` is sorted by id, and includes people who only saw ads.
 pub data Report { users: List<User>, totals: Totals }
+
+pub spec fn is_sound(policy: Policy, past: [Event], user: User) -> Bool {
+  history = past.filter(event => event.user == user.id)
+  rules.is_orderly(user.journey.turns)
+    and (every turn in user.journey.turns { rules.is_justified(policy, history, turn) })
+    and user.journey.cents() == history.sum(event => event.cents())
+    and user.journey.ad_count() == history.count(event => not event.is_use())
+}
 
 // Reports how things stood at `as_of`, leaving out later events. They may come in any order.
 pub fn replay(policy: Policy, log: [Event], as_of: Moment) -> Report {
@@ -17,10 +29,18 @@ pub fn replay(policy: Policy, log: [Event], as_of: Moment) -> Report {
       == log.filter(event => event.at <= as_of).sum(event => event.cents())
   }
 
+  // A campaign's revenue is that of the purchases that are credited to it.
   claim if succeeds {
     every credit: Text? {
       result.totals.cents(credit)
         == result.users.sum(user => totals.cents_for(user.journey.purchases, credit))
+    }
+  }
+
+  // Each user's turns, spending and ads are borne out by that user's own events.
+  claim if succeeds {
+    every user in result.users {
+      is_sound(policy, log.filter(event => event.at <= as_of), user)
     }
   }
 
@@ -29,6 +49,7 @@ pub fn replay(policy: Policy, log: [Event], as_of: Moment) -> Report {
   proof sum_by_groups(past, event => event.user, histories, event => event.cents())
   var users = List<User>(), all = Totals.new()
   for id, history in histories {
+    invariant every user in users { is_sound(policy, past, user) }
     invariant all.overall.revenue.units
       == histories.entry_list()[..users.size].sum(entry => entry.value.sum(event => event.cents()))
 

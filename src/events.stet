@@ -9,7 +9,7 @@ pub type Action = view(Text) | click(Text) | install | session | purchase(Price)
 pub data Event { at: Moment, user: Text, action: Action }
 
 // Whether it shows the user in the app. Seeing or clicking an ad doesn't keep anyone active.
-pub fn Event.is_use(self) -> Bool { @action is :install | :session | :purchase(_) }
+pub spec fn Event.is_use(self) -> Bool { @action is :install | :session | :purchase(_) }
 
 pub spec fn Event.cents(self) -> Int {
   if @action is :purchase(amount) { amount.units } else { 0 }

@@ -2,6 +2,7 @@
 import ./contest { Ad, AdKind, Ruling }
 import ./events { Event, Price }
 import ./policy { Policy }
+import ./rules { is_justified, is_orderly }
 
 pub type Stage = new | active | dormant | won_back
 
@@ -36,6 +37,8 @@ pub fn Journey.front_runner(self) -> Ad? { @waiting[try contest.find_winner(@wai
 
 // Returns a ruling on each of the user's views and clicks, in the order of their events.
 pub fn Journey.rulings(self) -> List<Ruling> {
+  claim result.size == @ad_count()
+
   unsettled = @waiting.map(ad => Ruling {
     ad,
     verdict: if ad.is_eligible(@as_of) { :pending } else { :expired },
@@ -44,6 +47,8 @@ pub fn Journey.rulings(self) -> List<Ruling> {
   @settled + unsettled
 }
 
+pub spec fn Journey.ad_count(self) -> Int { @settled.size + @waiting.size }
+
 pub spec fn Journey.cents(self) -> Int { @purchases.sum(purchase => purchase.amount.units) }
 
 // Replays one user's events, and then lets time pass until `now`.
@@ -51,17 +56,42 @@ pub fn follow(policy: Policy, history: [Event], now: Moment) -> Journey {
   require every i in 1..history.size { history[i - 1].at <= history[i].at }
   require every event in history { event.at <= now }
 
+  claim fails == history.any(event => rules.is_unlisted(policy, event))
+
   // No purchase is lost or counted twice, and no ad goes without a verdict.
   claim if succeeds { result.cents() == history.sum(event => event.cents()) }
   claim if succeeds {
-    result.rulings().size == history.count(event => not event.is_use())
+    result.ad_count() == history.count(event => not event.is_use())
+  }
+
+  // Nobody is new twice or won back while active, and no credit comes from outside a window.
+  claim if succeeds { is_orderly(result.turns) }
+  claim if succeeds {
+    every turn in result.turns { is_justified(policy, history, turn) }
   }
 
   var journey = Journey { inactivity: policy.inactivity.length, as_of: now }
   for done, event in history {
     invariant journey.cents() == history[..done].sum(each => each.cents())
-    invariant journey.settled.size + journey.waiting.size
-      == history[..done].count(each => not each.is_use())
+    invariant journey.ad_count() == history[..done].count(each => not each.is_use())
+
+    invariant not history[..done].any(each => rules.is_unlisted(policy, each))
+    invariant journey.inactivity == policy.inactivity.length
+    invariant is_orderly(journey.turns)
+    invariant (journey.last_use is none) == journey.turns.is_empty()
+    invariant every each in history[..done] {
+      if each.is_use() { journey.last_use is some(last) and each.at <= last }
+    }
+
+    invariant if journey.stage() == :dormant and journey.last_use is some(last) {
+      done > 0 and history[done - 1].at - last >= journey.inactivity
+    }
+
+    invariant every ad in journey.waiting {
+      any each in history { is_from(policy, each, ad) }
+    }
+
+    invariant every turn in journey.turns { is_justified(policy, history, turn) }
 
     journey.pass_time(event.at)
     journey.apply(policy, event)
@@ -69,6 +99,14 @@ pub fn follow(policy: Policy, history: [Event], now: Moment) -> Journey {
 
   journey.pass_time(now)
   journey
+}
+
+spec fn is_from(policy: Policy, event: Event, ad: Ad) -> Bool {
+  match event.action {
+    :view(name) => policy.ad(name, :view, event.at) == ad
+    :click(name) => policy.ad(name, :click, event.at) == ad
+    else => false
+  }
 }
 
 fn Journey.pass_time(edit self, now: Moment) {

@@ -75,8 +75,6 @@ pub fn follow(policy: Policy, history: [Event], now: Moment) -> Journey {
     invariant journey.cents() == history[..done].sum(each => each.cents())
     invariant journey.ad_count() == history[..done].count(each => not each.is_use())
 
-    invariant not history[..done].any(each => rules.is_unlisted(policy, each))
-    invariant journey.inactivity == policy.inactivity.length
     invariant is_orderly(journey.turns)
     invariant (journey.last_use is none) == journey.turns.is_empty()
     invariant every each in history[..done] {

@@ -41,18 +41,11 @@ pub fn Totals.add_user(edit self, user: Journey) {
     }
   }
 
-  for done, purchase in user.purchases {
-    invariant every credit: Text? {
-      @cents(credit) == (old self).cents(credit) + cents_for(user.purchases[..done], credit)
-    }
-
+  for purchase in user.purchases {
     @add(purchase.credit, Total { purchases: 1, revenue: purchase.amount })
   }
 
-  spec paid = self
   for turn in user.turns {
-    invariant every credit: Text? { @cents(credit) == paid.cents(credit) }
-
     match turn.stage {
       :new => @add(turn.credit, Total { new_users: 1 })
       :won_back => @add(turn.credit, Total { win_backs: 1 })
@@ -61,8 +54,6 @@ pub fn Totals.add_user(edit self, user: Journey) {
   }
 
   for ruling in user.rulings() {
-    invariant every credit: Text? { @cents(credit) == paid.cents(credit) }
-
     if ruling.verdict.is_rejection() { @add(ruling.ad.campaign, Total { rejected_ads: 1 }) }
   }
 

@@ -45,6 +45,12 @@ fn render(command: Command) -> Text {
   options = command.options()
   (policy_text, events_text) = (read_text(options.policy), read_text(options.events))
   terms = policy.parse(policy_text) catch e { fail Failure.bad_input("policy: {e}") }
+  for label in sheets.labels {
+    if terms.campaigns.has(label) {
+      fail Failure.bad_input("policy: a campaign can't be named {label}")
+    }
+  }
+
   log = event_file.parse(events_text) catch e { fail Failure.bad_input("events: {e}") }
   as_of = options.at?.moment
     else log.max_by(event => event.at)?.at

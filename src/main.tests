@@ -149,6 +149,8 @@ test "bad input exits with 1, and prints no report" with scenarios {
     expect run_command("totals policy events --at 2026-03-01").exit_code == 0
     write_file("policy", example_policy.replace("30d", "0d"))
     expect_refusal(1, "policy: the inactivity period can't be zero")
+    write_file("policy", example_policy.replace("come-back", "(none)"))
+    expect_refusal(1, "policy: a campaign can't be named (none)")
   })
 }
 

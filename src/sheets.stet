@@ -16,7 +16,13 @@ pub type Sheet { columns: List<Column>, rows: List<List<Text>>, total_row: List<
 fn words(heading: Str) -> Column { Column { heading, align: :left } }
 fn numbers(heading: Str) -> Column { Column { heading, align: :right } }
 
-fn credit_cell(campaign: Text?) -> Text { campaign else "(none)" }
+const no_campaign: Str = "(none)"
+const all_campaigns: Str = "(all)"
+
+// A campaign with one of these names couldn't be told from the row that has it as a label.
+pub const labels = [no_campaign, all_campaigns]
+
+fn credit_cell(campaign: Text?) -> Text { campaign else no_campaign }
 
 // A very long window can end later than a timestamp can say.
 fn time_cell(moment: Moment) -> Text {
@@ -54,7 +60,7 @@ pub fn totals_sheet(policy: Policy, report: Report) -> Sheet {
       numbers("revenue"),
     ],
     rows,
-    total_row: total_cells("(all)", "", report.totals.overall),
+    total_row: total_cells(all_campaigns, "", report.totals.overall),
   }
 }
 

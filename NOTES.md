@@ -22,3 +22,23 @@
 5. No campaign gets credit for an ad outside its window.
 6. Every view and click gets one verdict, and a rejected one says why.
 7. The order of the rows in the events file doesn't change who gets credit.
+
+## Other rules
+- A window is open from the ad's own instant until just before its end, so a 7d click doesn't count
+  exactly 7 days later. A user is dormant at exactly the end of the inactivity period.
+- A day is 24 hours. Times are kept to the microsecond and printed in UTC, and one with a time of day
+  needs an offset.
+- At one instant, ads come first, then installs, then sessions and purchases.
+- An ad competes for one install or return at most, even if its window is longer than the lapse.
+- Rows have no ids, so two equal purchases both count. Of two equal ads, only one can win.
+- Amounts are in one currency, with at most two decimal places. A total that doesn't fit in 64 bits
+  of cents is refused.
+- A bad row stops the run, and so does an ad for a campaign that the policy doesn't list, unless the
+  ad is after the report's time. A campaign or an amount on an event that has no use for it is a bad
+  row. Other columns are ignored, but unknown fields in the policy are refused.
+- User ids and campaign names are compared exactly, after spaces around a cell are dropped. The
+  command refuses a campaign named `(none)` or `(all)`.
+- "Users held" includes dormant users. People who only saw ads are listed by `users`, and are in no
+  count of users. A pending ad isn't counted as rejected.
+- CSV reports have no `(all)` row, and put a `'` before a cell that could run as a formula.
+- An events file with no rows needs `--at`.

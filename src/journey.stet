@@ -51,7 +51,7 @@ pub spec fn Journey.ad_count(self) -> Int { @settled.size + @waiting.size }
 
 pub spec fn Journey.cents(self) -> Int { @purchases.sum(purchase => purchase.amount.units) }
 
-// Replays one user's events, and then lets time pass until `now`.
+// Replays one user's events, sorted by `Event.order`, and then lets time pass until `now`.
 pub fn follow(policy: Policy, history: [Event], now: Moment) -> Journey {
   require every i in 1..history.size { history[i - 1].at <= history[i].at }
   require every event in history { event.at <= now }

@@ -5,7 +5,7 @@ must only panic explicitly
 import ./events { Event }
 import ./journey { Journey }
 import ./policy { Policy }
-import ./rules
+import ./rules { History }
 import ./totals { Totals }
 
 pub data User { id: Text, journey: Journey }
@@ -13,12 +13,19 @@ pub data User { id: Text, journey: Journey }
 // `users` is sorted by id, and includes people who only saw ads.
 pub data Report { users: List<User>, totals: Totals }
 
-pub spec fn is_sound(policy: Policy, past: [Event], user: User) -> Bool {
-  history = past.filter(event => event.user == user.id)
-  rules.is_orderly(user.journey.turns)
-    and (every turn in user.journey.turns { rules.is_justified(policy, history, turn) })
-    and user.journey.cents() == history.sum(event => event.cents())
-    and user.journey.ad_count() == history.count(event => not event.is_use())
+// The events of one user that a report as of that time is about.
+pub spec fn history_of(policy: Policy, log: [Event], as_of: Moment, id: Text) -> History {
+  History {
+    policy,
+    events: log.filter(event => event.at <= as_of).filter(event => event.user == id),
+    as_of,
+  }
+}
+
+pub spec fn is_sound(history: History, followed: Journey) -> Bool {
+  history.bears_out(followed.turns)
+    and followed.cents() == history.events.sum(event => event.cents())
+    and followed.ad_count() == history.events.count(event => not event.is_use())
 }
 
 // Reports how things stood at `as_of`, leaving out later events. They may come in any order.
@@ -40,7 +47,7 @@ pub fn replay(policy: Policy, log: [Event], as_of: Moment) -> Report {
   // Each user's turns, spending and ads are borne out by that user's own events.
   claim if succeeds {
     every user in result.users {
-      is_sound(policy, log.filter(event => event.at <= as_of), user)
+      is_sound(history_of(policy, log, as_of, user.id), user.journey)
     }
   }
 
@@ -49,11 +56,17 @@ pub fn replay(policy: Policy, log: [Event], as_of: Moment) -> Report {
   proof sum_by_groups(past, event => event.user, histories, event => event.cents())
   var users = List<User>(), all = Totals.new()
   for id, history in histories {
-    invariant every user in users { is_sound(policy, past, user) }
+    invariant every user in users {
+      is_sound(history_of(policy, log, as_of, user.id), user.journey)
+    }
+
     invariant all.overall.revenue.units
       == histories.entry_list()[..users.size].sum(entry => entry.value.sum(event => event.cents()))
 
-    followed = journey.follow(policy, history.sorted_by(event => event.order()), as_of)
+    followed = journey.follow(policy, history, as_of)
+    prove identical(history, past.filter(event => event.user == id))
+    prove identical(past, log.filter(event => event.at <= as_of))
+    prove identical(History { policy, events: history, as_of }, history_of(policy, log, as_of, id))
     all.add_user(followed)
     users.push(User { id, journey: followed })
   }

@@ -1,8 +1,10 @@
 // Moves one user through new, active, dormant and won back, and keeps the credit at each turn.
+part proofs/journey
+
 import ./contest { Ad, AdKind, Ruling }
 import ./events { Event, Price }
 import ./policy { Policy }
-import ./rules { is_justified, is_orderly }
+import ./rules { History, ad_of }
 
 pub type Stage = new | active | dormant | won_back
 
@@ -51,78 +53,81 @@ pub spec fn Journey.ad_count(self) -> Int { @settled.size + @waiting.size }
 
 pub spec fn Journey.cents(self) -> Int { @purchases.sum(purchase => purchase.amount.units) }
 
-// Replays one user's events, sorted by `Event.order`, and then lets time pass until `now`.
-pub fn follow(policy: Policy, history: [Event], now: Moment) -> Journey {
-  require every i in 1..history.size { history[i - 1].at <= history[i].at }
-  require every event in history { event.at <= now }
+// Replays one user's events, which may come in any order, and then lets time pass until `now`.
+// allow(slow-guard): it goes through the events anyway.
+pub fn follow(policy: Policy, log: [Event], now: Moment) -> Journey {
+  require every event in log { event.at <= now }
 
-  claim fails == history.any(event => rules.is_unlisted(policy, event))
+  claim fails == log.any(event => rules.is_unlisted(policy, event))
 
   // No purchase is lost or counted twice, and no ad goes without a verdict.
-  claim if succeeds { result.cents() == history.sum(event => event.cents()) }
+  claim if succeeds { result.cents() == log.sum(event => event.cents()) }
+  claim if succeeds { result.ad_count() == log.count(event => not event.is_use()) }
+
+  // Nobody is new twice or won back while active, and the best eligible ad takes the credit.
   claim if succeeds {
-    result.ad_count() == history.count(event => not event.is_use())
+    History { policy, events: log, as_of: now }.bears_out(result.turns)
   }
 
-  // Nobody is new twice or won back while active, and no credit comes from outside a window.
-  claim if succeeds { is_orderly(result.turns) }
-  claim if succeeds {
-    every turn in result.turns { is_justified(policy, history, turn) }
-  }
-
+  history: ProofOnly<History> = proof_only(History { policy, events: log, as_of: now })
+  ordered = log.sorted_by(event => event.order())
+  prove is_replay_order(history, ordered)
   var journey = Journey { inactivity: policy.inactivity.length, as_of: now }
-  for done, event in history {
-    invariant journey.cents() == history[..done].sum(each => each.cents())
-    invariant journey.ad_count() == history[..done].count(each => not each.is_use())
-
-    invariant is_orderly(journey.turns)
-    invariant (journey.last_use is none) == journey.turns.is_empty()
-    invariant every each in history[..done] {
+  for done, event in ordered {
+    invariant journey.agrees_with(history)
+    invariant journey.cents() == ordered[..done].sum(each => each.cents())
+    invariant journey.ad_count() == ordered[..done].count(each => not each.is_use())
+    invariant every each in ordered[..done] { not rules.is_unlisted(policy, each) }
+    invariant every each in ordered[..done] {
       if each.is_use() { journey.last_use is some(last) and each.at <= last }
     }
 
-    invariant if journey.stage() == :dormant and journey.last_use is some(last) {
-      done > 0 and history[done - 1].at - last >= journey.inactivity
+    invariant if journey.last_use is some(last) {
+      any each in ordered[..done] { each.is_use() and each.at == last }
     }
 
-    invariant every ad in journey.waiting {
-      any each in history { is_from(policy, each, ad) }
+    invariant if journey.stage() == :dormant {
+      done > 0 and journey.is_away_at(ordered[done - 1].at)
     }
 
-    invariant every turn in journey.turns { is_justified(policy, history, turn) }
+    invariant every each in ordered[..done] {
+      if ad_of(policy, each) is some(ad) and journey.is_away_at(ad.at) { journey.waiting.has(ad) }
+    }
 
-    journey.pass_time(event.at)
-    journey.apply(policy, event)
+    proof earlier_events_are_done(history, ordered, done)
+    journey.pass_time(event.at, history)
+    journey.apply(policy, event, history)
   }
 
-  journey.pass_time(now)
+  journey.pass_time(now, history)
   journey
 }
 
-spec fn is_from(policy: Policy, event: Event, ad: Ad) -> Bool {
-  match event.action {
-    :view(name) => policy.ad(name, :view, event.at) == ad
-    :click(name) => policy.ad(name, :click, event.at) == ad
-    else => false
-  }
-}
+fn Journey.pass_time(edit self, now: Moment, history: ProofOnly<History>) {
+  proved require @has_reached(history, now)
+  claim @agrees_with(history)
 
-fn Journey.pass_time(edit self, now: Moment) {
   last_use = @last_use else return
   if @stage() != :dormant and now - last_use >= @inactivity {
     @turns.push(Turn { at: last_use + @inactivity, stage: :dormant, credit: @credit() })
   }
 }
 
-fn Journey.apply(edit self, policy: Policy, event: Event) {
+fn Journey.apply(edit self, policy: Policy, event: Event, history: ProofOnly<History>) {
+  proved require identical(policy, history.policy), history.events.has(event)
+  proved require @is_current(history, event.at)
+  proved require if ad_of(policy, event) is some(ad) { history.ads().has(ad) }
+  proved require if event.is_use() { @has_ads_until(history, event.at) }
+  claim @agrees_with(history)
+
   match event.action {
-    :view(campaign) => @see(find_ad(policy, campaign, :view, event.at))
-    :click(campaign) => @see(find_ad(policy, campaign, :click, event.at))
-    :install => @install(event.at)
-    :session => @use_app(event.at)
+    :view(campaign) => @see(find_ad(policy, campaign, :view, event.at), history)
+    :click(campaign) => @see(find_ad(policy, campaign, :click, event.at), history)
+    :install => @install(event.at, history)
+    :session => @use_app(event.at, history)
     :purchase(amount) => {
       // A purchase may itself be the return, and then belongs to whoever won that.
-      @use_app(event.at)
+      @use_app(event.at, history)
       @purchases.push(Purchase { at: event.at, amount, credit: @credit() })
     }
   }
@@ -132,24 +137,33 @@ fn find_ad(policy: Policy, campaign: Str, kind: AdKind, at: Moment) -> Ad {
   policy.ad(campaign, kind, at) else fail UnknownCampaign { name: campaign }
 }
 
-fn Journey.see(edit self, take ad: Ad) {
+fn Journey.see(edit self, take ad: Ad, history: ProofOnly<History>) {
+  proved require @is_current(history, ad.at), history.ads().has(ad)
+  claim @agrees_with(history)
+
   match @stage() {
     none | some(:dormant) => @waiting.push(ad)
     some(:new | :active | :won_back) => @settled.push(Ruling { ad, verdict: :user_was_active })
   }
 }
 
-fn Journey.install(edit self, at: Moment) {
+fn Journey.install(edit self, at: Moment, history: ProofOnly<History>) {
+  proved require @is_current(history, at), @has_ads_until(history, at)
+  proved require any event in history.events { event.at == at and event.action is :install }
+  claim @agrees_with(history)
+
   if @last_use is none {
-    @hold_contest(at, :new)
-    @last_use = at
+    @hold_contest(at, :new, history)
   } else {
     @reinstalls += 1
-    @use_app(at)
+    @use_app(at, history)
   }
 }
 
-fn Journey.use_app(edit self, at: Moment) {
+fn Journey.use_app(edit self, at: Moment, history: ProofOnly<History>) {
+  proved require @is_current(history, at), @has_ads_until(history, at), history.has_use_at(at)
+  claim @agrees_with(history)
+
   match @stage() {
     none => {
       // They installed before the events begin, so none of these ads brought them.
@@ -159,15 +173,29 @@ fn Journey.use_app(edit self, at: Moment) {
     }
     some(:new | :won_back) => @turns.push(Turn { at, stage: :active, credit: @credit() })
     some(:active) => {}
-    some(:dormant) => @hold_contest(at, :won_back)
+    some(:dormant) => @hold_contest(at, :won_back, history)
   }
 
   @last_use = at
 }
 
-fn Journey.hold_contest(edit self, at: Moment, stage: Stage) {
+fn Journey.hold_contest(edit self, at: Moment, stage: Stage, history: ProofOnly<History>) {
+  proved require @is_current(history, at),
+    @has_ads_until(history, at),
+    history.has_use_at(at),
+    @is_away_at(at)
+  proved require if @last_use is none {
+    stage is :new and history.is_first_install(at)
+  } else {
+    stage is :won_back
+  }
+
+  claim @agrees_with(history)
+
   outcome = contest.judge(@waiting, at)
+  proof winner_is_best(history, @waiting, at)
   @waiting.clear()
   @turns.push(Turn { at, stage, credit: outcome.winner })
   @settled.extend(outcome.rulings)
+  @last_use = at
 }

@@ -90,3 +90,9 @@ test "an ad competes for one turn only, however long its window" {
 test "a campaign that the policy doesn't list is refused" {
   expect after(0, [on(0, :view("radio"))]) fails UnknownCampaign { name: "radio" }
 }
+
+test "a history in any order gives the same journey, even at one instant" {
+  history = [on(0, :click("search")), on(0, :install), on(0, :purchase(5)), on(40, :session)]
+  expect after(40, history.reversed()) == after(40, history)
+  expect after(40, history).turns[0] == turn(0, :new, "search")
+}

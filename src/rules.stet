@@ -1,44 +1,86 @@
-// What a user's turns have to satisfy, in terms of the raw events. Only claims use these, and they
+// What a user's journey has to satisfy, in terms of the raw events. Only claims use these, and they
 // share no logic with the code that they judge.
+import ./contest { Ad, AdKind }
 import ./events { Event }
 import ./journey { Turn }
 import ./policy { Policy }
 
+// One user's events until `as_of`, in any order, and the policy that they're judged by.
+pub spec data History { policy: Policy, events: List<Event>, as_of: Moment }
+
+pub spec fn History.has_use_at(self, at: Moment) -> Bool {
+  any event in @events { event.is_use() and event.at == at }
+}
+
 // A user is new only at an install, with no use of the app before it.
-spec fn is_first_install(history: [Event], at: Moment) -> Bool {
-  (any event in history { event.at == at and event.action is :install })
-    and every event in history {
+pub spec fn History.is_first_install(self, at: Moment) -> Bool {
+  (any event in @events { event.at == at and event.action is :install })
+    and every event in @events {
       if event.is_use() { at <= event.at }
     }
 }
 
-// Whether the user stayed out of the app for the whole inactivity period before `at`.
-spec fn was_away(policy: Policy, history: [Event], at: Moment) -> Bool {
-  every event in history {
-    if event.is_use() and event.at < at { at - event.at >= policy.inactivity.length }
+// Whether the user was dormant, or not yet in the app, from `since` until just before `until`.
+pub spec fn History.was_away(self, since: Moment, until: Moment) -> Bool {
+  every event in @events {
+    if event.is_use() and event.at < until { since - event.at >= @policy.inactivity.length }
   }
 }
 
-// Whether this is a view or a click of that campaign, and its window is open at `at`.
-spec fn supports(policy: Policy, event: Event, campaign: Str, at: Moment) -> Bool {
-  terms = policy.campaigns.get(campaign) else return false
-  match event.action {
-    :view(name) => name == campaign and 0s <= at - event.at < terms.view_window.length
-    :click(name) => name == campaign and 0s <= at - event.at < terms.click_window.length
-    else => false
+// A view or a click with its campaign's terms, or none for any other event.
+pub spec fn ad_of(policy: Policy, event: Event) -> Ad? {
+  (campaign, kind) = match event.action {
+    :view(name) => (name, AdKind.view)
+    :click(name) => (name, AdKind.click)
+    :install | :session | :purchase(_) => return none
+  }
+
+  terms = try policy.campaigns.get(campaign)
+  window = if kind is :click { terms.click_window } else { terms.view_window }
+  Ad { campaign, kind, at: event.at, window: window.length, priority: terms.priority }
+}
+
+pub spec fn History.ads(self) -> [Ad] {
+  opaque
+  @events.filter_map(event => ad_of(@policy, event))
+}
+
+spec fn is_open(ad: Ad, at: Moment) -> Bool { 0s <= at - ad.at < ad.window }
+
+// An ad is eligible while its window is open, if the user has been away ever since they saw it.
+pub spec fn History.is_eligible(self, ad: Ad, at: Moment) -> Bool {
+  is_open(ad, at) and @was_away(ad.at, at)
+}
+
+spec fn outranks(ad: Ad, rival: Ad) -> Bool {
+  if ad.kind != rival.kind { return ad.kind is :click }
+  if ad.priority != rival.priority { return ad.priority > rival.priority }
+  if ad.at != rival.at { return ad.at > rival.at }
+  ad.campaign < rival.campaign
+}
+
+// Whether this ad is eligible at `at`, and none of the user's eligible ads outranks it.
+pub spec fn History.is_best(self, ad: Ad, at: Moment) -> Bool {
+  @is_eligible(ad, at) and every rival in @ads() {
+    if @is_eligible(rival, at) { not outranks(rival, ad) }
   }
 }
 
-spec fn is_earned(policy: Policy, history: [Event], turn: Turn) -> Bool {
-  campaign = turn.credit else return true
-  any event in history { supports(policy, event, campaign, turn.at) }
+// Whether `credit` is the campaign with the best ad at `at`, or is none and no ad is eligible.
+pub spec fn History.is_earned(self, credit: Text?, at: Moment) -> Bool {
+  opaque
+  if credit is some(campaign) {
+    any ad in @ads() { ad.campaign == campaign and @is_best(ad, at) }
+  } else {
+    every ad in @ads() { not @is_eligible(ad, at) }
+  }
 }
 
 // Whether the events justify a turn.
-pub spec fn is_justified(policy: Policy, history: [Event], turn: Turn) -> Bool {
-  match turn.stage {
-    :new => is_first_install(history, turn.at) and is_earned(policy, history, turn)
-    :won_back => was_away(policy, history, turn.at) and is_earned(policy, history, turn)
+pub spec fn History.is_justified(self, turn: Turn) -> Bool {
+  turn.at <= @as_of and match turn.stage {
+    :new => @is_first_install(turn.at) and @is_earned(turn.credit, turn.at)
+    :won_back => @was_away(turn.at, turn.at) and @is_earned(turn.credit, turn.at)
     :active | :dormant => true
   }
 }
@@ -52,6 +94,10 @@ pub spec fn is_orderly(turns: [Turn]) -> Bool {
       :active | :dormant => turns[i].credit == if i == 0 { none } else { turns[i - 1].credit }
     }
   }
+}
+
+pub spec fn History.bears_out(self, turns: [Turn]) -> Bool {
+  is_orderly(turns) and every turn in turns { @is_justified(turn) }
 }
 
 // Whether it's an ad for a campaign that the policy doesn't have.

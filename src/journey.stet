@@ -4,7 +4,7 @@ part proofs/journey
 import ./contest { Ad, AdKind, Ruling }
 import ./events { Event, Price }
 import ./policy { Policy }
-import ./rules { History, ad_of }
+import ./rules { History, ad_of, has_turn, turn_at }
 
 pub type Stage = new | active | dormant | won_back
 
@@ -64,9 +64,9 @@ pub fn follow(policy: Policy, log: [Event], now: Moment) -> Journey {
   claim if succeeds { result.cents() == log.sum(event => event.cents()) }
   claim if succeeds { result.ad_count() == log.count(event => not event.is_use()) }
 
-  // Nobody is new twice or won back while active, and the best eligible ad takes the credit.
+  // The user changes stage exactly when they should, and the best eligible ad takes the credit.
   claim if succeeds {
-    History { policy, events: log, as_of: now }.bears_out(result.turns)
+    History { policy, events: log, as_of: now }.calls_for(result.turns)
   }
 
   history: ProofOnly<History> = proof_only(History { policy, events: log, as_of: now })
@@ -78,38 +78,27 @@ pub fn follow(policy: Policy, log: [Event], now: Moment) -> Journey {
     invariant journey.cents() == ordered[..done].sum(each => each.cents())
     invariant journey.ad_count() == ordered[..done].count(each => not each.is_use())
     invariant every each in ordered[..done] { not rules.is_unlisted(policy, each) }
-    invariant every each in ordered[..done] {
-      if each.is_use() { journey.last_use is some(last) and each.at <= last }
-    }
+    invariant journey.has_replayed(history, ordered[..done])
 
-    invariant if journey.last_use is some(last) {
-      any each in ordered[..done] { each.is_use() and each.at == last }
-    }
-
-    invariant if journey.stage() == :dormant {
-      done > 0 and journey.is_away_at(ordered[done - 1].at)
-    }
-
-    invariant every each in ordered[..done] {
-      if ad_of(policy, each) is some(ad) and journey.is_away_at(ad.at) { journey.waiting.has(ad) }
-    }
-
-    proof earlier_events_are_done(history, ordered, done)
+    proof next_event_is_reached(journey, history, ordered, done)
     journey.pass_time(event.at, history)
     journey.apply(policy, event, history)
   }
 
+  proof end_is_reached(journey, history, ordered)
   journey.pass_time(now, history)
+  proof no_turn_is_left_out(journey, history)
   journey
 }
 
 fn Journey.pass_time(edit self, now: Moment, history: ProofOnly<History>) {
   proved require @has_reached(history, now)
-  claim @agrees_with(history)
+  claim @is_current(history, now)
 
   last_use = @last_use else return
   if @stage() != :dormant and now - last_use >= @inactivity {
     @turns.push(Turn { at: last_use + @inactivity, stage: :dormant, credit: @credit() })
+    proof last_turn_leaves_the_past_alone(history, old @turns, @turns, last_use)
   }
 }
 
@@ -117,7 +106,11 @@ fn Journey.apply(edit self, policy: Policy, event: Event, history: ProofOnly<His
   proved require identical(policy, history.policy), history.events.has(event)
   proved require @is_current(history, event.at)
   proved require if ad_of(policy, event) is some(ad) { history.ads().has(ad) }
-  proved require if event.is_use() { @has_ads_until(history, event.at) }
+  proved require if event.is_use() { @is_ready_for_use(history, event.at) }
+  proved require if event.action is :session | :purchase(_) {
+    not @awaits_install(history, event.at)
+  }
+
   claim @agrees_with(history)
 
   match event.action {
@@ -148,8 +141,9 @@ fn Journey.see(edit self, take ad: Ad, history: ProofOnly<History>) {
 }
 
 fn Journey.install(edit self, at: Moment, history: ProofOnly<History>) {
-  proved require @is_current(history, at), @has_ads_until(history, at)
-  proved require any event in history.events { event.at == at and event.action is :install }
+  proved require @is_current(history, at),
+    @is_ready_for_use(history, at),
+    history.has_install_at(at)
   claim @agrees_with(history)
 
   if @last_use is none {
@@ -161,9 +155,11 @@ fn Journey.install(edit self, at: Moment, history: ProofOnly<History>) {
 }
 
 fn Journey.use_app(edit self, at: Moment, history: ProofOnly<History>) {
-  proved require @is_current(history, at), @has_ads_until(history, at), history.has_use_at(at)
+  proved require @is_current(history, at), @is_ready_for_use(history, at)
+  proved require not @awaits_install(history, at)
   claim @agrees_with(history)
 
+  proof no_turn_is_skipped(self, history, at)
   match @stage() {
     none => {
       // They installed before the events begin, so none of these ads brought them.
@@ -177,25 +173,21 @@ fn Journey.use_app(edit self, at: Moment, history: ProofOnly<History>) {
   }
 
   @last_use = at
+  proof last_turn_leaves_the_past_alone(history, old @turns, @turns, at)
 }
 
 fn Journey.hold_contest(edit self, at: Moment, stage: Stage, history: ProofOnly<History>) {
-  proved require @is_current(history, at),
-    @has_ads_until(history, at),
-    history.has_use_at(at),
-    @is_away_at(at)
-  proved require if @last_use is none {
-    stage is :new and history.is_first_install(at)
-  } else {
-    stage is :won_back
-  }
-
+  proved require @is_current(history, at), @is_ready_for_use(history, at), @is_away_at(at)
+  proved require stage == if @last_use is none { :new } else { :won_back }
+  proved require stage is :won_back or history.has_install_at(at)
   claim @agrees_with(history)
 
   outcome = contest.judge(@waiting, at)
+  proof no_turn_is_skipped(self, history, at)
   proof winner_is_best(history, @waiting, at)
   @waiting.clear()
   @turns.push(Turn { at, stage, credit: outcome.winner })
   @settled.extend(outcome.rulings)
   @last_use = at
+  proof last_turn_leaves_the_past_alone(history, old @turns, @turns, at)
 }

@@ -2,7 +2,7 @@
 // share no logic with the code that they judge.
 import ./contest { Ad, AdKind }
 import ./events { Event }
-import ./journey { Turn }
+import ./journey { Stage, Turn }
 import ./policy { Policy }
 
 // One user's events until `as_of`, in any order, and the policy that they're judged by.
@@ -12,12 +12,19 @@ pub spec fn History.has_use_at(self, at: Moment) -> Bool {
   any event in @events { event.is_use() and event.at == at }
 }
 
+pub spec fn History.has_install_at(self, at: Moment) -> Bool {
+  any event in @events { event.action is :install and event.at == at }
+}
+
+pub spec fn History.is_first_use(self, at: Moment) -> Bool {
+  @has_use_at(at) and every event in @events {
+    if event.is_use() { at <= event.at }
+  }
+}
+
 // A user is new only at an install, with no use of the app before it.
 pub spec fn History.is_first_install(self, at: Moment) -> Bool {
-  (any event in @events { event.at == at and event.action is :install })
-    and every event in @events {
-      if event.is_use() { at <= event.at }
-    }
+  @has_install_at(at) and @is_first_use(at)
 }
 
 // Whether the user was dormant, or not yet in the app, from `since` until just before `until`.
@@ -25,6 +32,28 @@ pub spec fn History.was_away(self, since: Moment, until: Moment) -> Bool {
   every event in @events {
     if event.is_use() and event.at < until { since - event.at >= @policy.inactivity.length }
   }
+}
+
+// Whether the user came back at `at`, after using the app and then staying away for the period.
+pub spec fn History.is_return(self, at: Moment) -> Bool {
+  @has_use_at(at) and @was_away(at, at) and not @is_first_use(at)
+}
+
+// Whether the inactivity period ran out at exactly `at`.
+pub spec fn History.is_lapse(self, at: Moment) -> Bool {
+  @was_away(at, at) and any event in @events {
+    event.is_use() and at - event.at == @policy.inactivity.length
+  }
+}
+
+pub spec fn History.has_two_uses_at(self, at: Moment) -> Bool {
+  opaque
+  @events.count(event => event.is_use() and event.at == at) > 1
+}
+
+// Whether there's a use at `at` besides any that is a first install or a return.
+pub spec fn History.is_ordinary_use(self, at: Moment) -> Bool {
+  @has_use_at(at) and (@has_two_uses_at(at) or not (@is_first_install(at) or @is_return(at)))
 }
 
 // A view or a click with its campaign's terms, or none for any other event.
@@ -80,24 +109,56 @@ pub spec fn History.is_earned(self, credit: Text?, at: Moment) -> Bool {
 pub spec fn History.is_justified(self, turn: Turn) -> Bool {
   turn.at <= @as_of and match turn.stage {
     :new => @is_first_install(turn.at) and @is_earned(turn.credit, turn.at)
-    :won_back => @was_away(turn.at, turn.at) and @is_earned(turn.credit, turn.at)
-    :active | :dormant => true
+    :won_back => @is_return(turn.at) and @is_earned(turn.credit, turn.at)
+    :active => @is_ordinary_use(turn.at)
+    :dormant => @is_lapse(turn.at)
   }
 }
 
 // Only the first turn can be new, and credit moves only when a dormant user is won back.
-pub spec fn is_orderly(turns: [Turn]) -> Bool {
-  every i in 0..turns.size {
-    match turns[i].stage {
-      :new => i == 0
-      :won_back => i > 0 and turns[i - 1].stage is :dormant
-      :active | :dormant => turns[i].credit == if i == 0 { none } else { turns[i - 1].credit }
-    }
+spec fn can_follow(turn: Turn, previous: Turn?) -> Bool {
+  before =
+    previous else return turn.stage is :new or (turn.stage is :active and turn.credit is none)
+  before.at <= turn.at and match turn.stage {
+    :new => false
+    :won_back => before.stage is :dormant
+    :active => before.stage is :new | :won_back and turn.credit == before.credit
+    :dormant =>
+      before.stage is not :dormant and before.at < turn.at and turn.credit == before.credit
   }
+}
+
+pub spec fn is_orderly(turns: [Turn]) -> Bool {
+  every i in 0..turns.size { can_follow(turns[i], turns.get(i - 1)) }
+}
+
+// The turn that's in force once everything at `at` has happened.
+pub spec fn turn_at(turns: [Turn], at: Moment) -> Turn? {
+  last = try turns.last()
+  if last.at <= at { last } else { turn_at(turns[..turns.size - 1], at) }
+}
+
+pub spec fn has_turn(turns: [Turn], stage: Stage, at: Moment) -> Bool {
+  any turn in turns { turn.stage == stage and turn.at == at }
+}
+
+// Whether the user has made each move that the events call for at `at`.
+pub spec fn History.has_due_turns(self, turns: [Turn], at: Moment) -> Bool {
+  (has_turn(turns, :new, at) or not @is_first_install(at))
+    and (has_turn(turns, :dormant, at) or not @is_lapse(at))
+    and (has_turn(turns, :won_back, at) or not @is_return(at))
+    and (turn_at(turns, at)?.stage == :active or not @is_ordinary_use(at))
 }
 
 pub spec fn History.bears_out(self, turns: [Turn]) -> Bool {
   is_orderly(turns) and every turn in turns { @is_justified(turn) }
+}
+
+// Whether these are the turns that the events call for, with none added and none left out.
+pub spec fn History.calls_for(self, turns: [Turn]) -> Bool {
+  @bears_out(turns) and every at: Moment {
+    if at <= @as_of { @has_due_turns(turns, at) }
+  }
 }
 
 // Whether it's an ad for a campaign that the policy doesn't have.

@@ -6,12 +6,40 @@ spec fn Journey.is_away_at(self, at: Moment) -> Bool {
   if @last_use is some(last) { at - last >= @inactivity } else { true }
 }
 
+// Whether no turn is missing until `until`, but for those that more uses at that instant may bring.
+spec fn has_turns_until(history: History, turns: [Turn], until: Moment) -> Bool {
+  opaque
+  every at: Moment {
+    if at < until { history.has_due_turns(turns, at) }
+  }
+}
+
+// Whether the turns account for the first use at `at`.
+spec fn has_arrival(history: History, turns: [Turn], at: Moment) -> Bool {
+  if history.is_first_install(at) {
+    has_turn(turns, :new, at)
+  } else if history.is_return(at) {
+    has_turn(turns, :won_back, at) and (has_turn(turns, :dormant, at) or not history.is_lapse(at))
+  } else {
+    is_active_at(turns, at)
+  }
+}
+
+spec fn is_active_at(turns: [Turn], at: Moment) -> Bool { turn_at(turns, at)?.stage == :active }
+
 // What each step of a replay keeps true. `history` includes the events that are still to come.
 spec fn Journey.agrees_with(self, history: History) -> Bool {
   history.bears_out(@turns)
     and @inactivity == history.policy.inactivity.length
     and (@last_use is none) == @turns.is_empty()
-    and (if @last_use is some(last) { history.has_use_at(last) } else { true })
+    and (if @last_use is some(last) and @turns.last() is some(turn) {
+      history.has_use_at(last)
+        and (if turn.stage is :dormant { turn.at - last == @inactivity } else { turn.at <= last })
+        and has_turns_until(history, @turns, last)
+        and has_arrival(history, @turns, last)
+    } else {
+      true
+    })
     and (every ad in @waiting { history.ads().has(ad) and @is_away_at(ad.at) })
     and (@waiting.is_empty() or @stage() is none | some(:dormant))
 }
@@ -20,8 +48,13 @@ spec fn Journey.agrees_with(self, history: History) -> Bool {
 spec fn Journey.has_reached(self, history: History, now: Moment) -> Bool {
   @agrees_with(history)
     and now <= history.as_of
-    and (if @last_use is some(last) { last <= now } else { true })
-    and (if @stage() == :dormant { @is_away_at(now) } else { true })
+    and (if @last_use is some(last) {
+      last == now
+        or (last < now and (is_active_at(@turns, last) or not history.has_two_uses_at(last)))
+    } else {
+      true
+    })
+    and (@stage() != :dormant or @is_away_at(now))
     and every event in history.events {
       if event.is_use() and event.at < now { @last_use is some(last) and event.at <= last }
     }
@@ -30,6 +63,156 @@ spec fn Journey.has_reached(self, history: History, now: Moment) -> Bool {
 // Whether, besides that, the user has gone dormant if they're due to.
 spec fn Journey.is_current(self, history: History, now: Moment) -> Bool {
   @has_reached(history, now) and @is_away_at(now) == (@stage() is none | some(:dormant))
+}
+
+// Whether a use at `at` is still to be replayed, and each ad that could win it is waiting.
+spec fn Journey.is_ready_for_use(self, history: History, at: Moment) -> Bool {
+  history.has_use_at(at)
+    and (@last_use != at or history.has_two_uses_at(at))
+    and @has_ads_until(history, at)
+}
+
+spec fn Journey.awaits_install(self, history: History, at: Moment) -> Bool {
+  @last_use is none and history.has_install_at(at)
+}
+
+// How the state reflects the events that have been replayed so far.
+spec fn Journey.has_replayed(self, history: History, done: [Event]) -> Bool {
+  (every event in done {
+    if event.is_use() { @last_use is some(last) and event.at <= last }
+  })
+    and (if @last_use is some(last) {
+      uses_at(done, last) == 1 or (uses_at(done, last) > 1 and is_active_at(@turns, last))
+    } else {
+      true
+    })
+    and (@stage() != :dormant or (done.last() is some(event) and @is_away_at(event.at)))
+    and every event in done {
+      if ad_of(history.policy, event) is some(ad) and @is_away_at(ad.at) { @waiting.has(ad) }
+    }
+}
+
+proof fn next_event_is_reached(journey: Journey, history: History, ordered: [Event], done: Int) {
+  require is_replay_order(history, ordered), 0 <= done < ordered.size
+  require every event in history.events { event.at <= history.as_of }
+  require journey.agrees_with(history), journey.has_replayed(history, ordered[..done])
+
+  spec next = ordered[done]
+  claim history.events.has(next) and journey.has_reached(history, next.at)
+  claim if ad_of(history.policy, next) is some(ad) { history.ads().has(ad) }
+  claim if next.is_use() { journey.is_ready_for_use(history, next.at) }
+  claim if next.action is :session | :purchase(_) { not journey.awaits_install(history, next.at) }
+  claim if journey.last_use != next.at { uses_at(ordered[..done], next.at) == 0 }
+  claim every event in ordered[..done] { event.at <= next.at }
+
+  earlier_events_are_done(history, ordered, done)
+  uses_are_counted(history, ordered, done, next.at)
+  if journey.last_use is some(last) { uses_are_counted(history, ordered, done, last) }
+}
+
+proof fn end_is_reached(journey: Journey, history: History, ordered: [Event]) {
+  require is_replay_order(history, ordered)
+  require every event in history.events { event.at <= history.as_of }
+  require journey.agrees_with(history), journey.has_replayed(history, ordered)
+
+  claim journey.has_reached(history, history.as_of) and journey.has_every_use(history)
+
+  unfold is_replay_order(history, ordered)
+  permutation_has_same_items(ordered, history.events)
+  if journey.last_use is some(last) { uses_are_counted(history, ordered, ordered.size, last) }
+}
+
+spec fn Journey.has_every_use(self, history: History) -> Bool {
+  last = @last_use else return every event in history.events { not event.is_use() }
+  (is_active_at(@turns, last) or not history.has_two_uses_at(last))
+    and every event in history.events {
+      if event.is_use() { event.at <= last }
+    }
+}
+
+// Between two uses, the only turn that can be due is the lapse.
+proof fn no_turn_is_skipped(journey: Journey, history: History, now: Moment) {
+  require journey.is_current(history, now)
+
+  claim has_turns_until(history, journey.turns, now)
+  claim if history.is_lapse(now) { has_turn(journey.turns, :dormant, now) }
+
+  unfold has_turns_until(history, journey.turns, now)
+  if journey.last_use is some(last) {
+    unfold has_turns_until(history, journey.turns, last)
+    prove every at: Moment {
+      if last < at <= now and history.is_lapse(at) { at - last == journey.inactivity }
+    }
+
+    prove every at: Moment {
+      if last < at < now { history.has_due_turns(journey.turns, at) }
+    }
+
+    prove if last < now { history.has_due_turns(journey.turns, last) }
+  }
+}
+
+proof fn last_turn_leaves_the_past_alone(
+  history: History,
+  before: [Turn],
+  turns: [Turn],
+  until: Moment,
+) {
+  require has_turns_until(history, before, until)
+  require turns == before
+    or (turns.last() is some(turn) and until <= turn.at and turns == before + [turn])
+
+  claim has_turns_until(history, turns, until)
+  claim every at: Moment {
+    turn_at(turns, at)
+      == if turns.last() is some(turn) and turn.at <= at { turn } else { turn_at(before, at) }
+  }
+
+  unfold has_turns_until(history, before, until)
+  unfold has_turns_until(history, turns, until)
+  prove every at: Moment {
+    if at < until { turn_at(turns, at) == turn_at(before, at) }
+  }
+}
+
+proof fn no_turn_is_left_out(journey: Journey, history: History) {
+  require journey.is_current(history, history.as_of)
+  require journey.has_every_use(history)
+
+  claim history.calls_for(journey.turns)
+
+  no_turn_is_skipped(journey, history, history.as_of)
+  unfold has_turns_until(history, journey.turns, history.as_of)
+  prove history.has_due_turns(journey.turns, history.as_of)
+}
+
+spec fn uses_at(events: [Event], at: Moment) -> Int {
+  events.count(event => event.is_use() and event.at == at)
+}
+
+// The uses that have been replayed show whether an instant has two, once no more of them are to
+// come.
+proof fn uses_are_counted(history: History, ordered: [Event], done: Int, at: Moment) {
+  require is_replay_order(history, ordered), 0 <= done <= ordered.size
+
+  claim if done == ordered.size or at < ordered[done].at {
+    history.has_two_uses_at(at) == (uses_at(ordered[..done], at) > 1)
+  }
+
+  claim if done < ordered.size
+      and ordered[done].is_use()
+      and ordered[done].at == at
+      and uses_at(ordered[..done], at) > 0 {
+    history.has_two_uses_at(at)
+  }
+
+  claim (uses_at(ordered[..done], at) > 0)
+    == any each in ordered[..done] { each.is_use() and each.at == at }
+
+  unfold is_replay_order(history, ordered)
+  unfold history.has_two_uses_at(at)
+  prove uses_at(history.events, at) == uses_at(ordered, at)
+  prove uses_at(ordered, at) == uses_at(ordered[..done], at) + uses_at(ordered[done..], at)
 }
 
 // Whether every ad until `now` that could still win is waiting.

@@ -58,6 +58,8 @@ pub spec fn Journey.cents(self) -> Int { @purchases.sum(purchase => purchase.amo
 pub fn follow(policy: Policy, log: [Event], now: Moment) -> Journey {
   require every event in log { event.at <= now }
 
+  spec whole = History { policy, events: log, as_of: now }
+
   claim fails == log.any(event => rules.is_unlisted(policy, event))
 
   // No purchase is lost or counted twice, and no ad goes without a verdict.
@@ -65,17 +67,19 @@ pub fn follow(policy: Policy, log: [Event], now: Moment) -> Journey {
   claim if succeeds { result.ad_count() == log.count(event => not event.is_use()) }
 
   // The user changes stage exactly when they should, and the best eligible ad takes the credit.
-  claim if succeeds {
-    History { policy, events: log, as_of: now }.calls_for(result.turns)
-  }
+  claim if succeeds { whole.calls_for(result.turns) }
 
-  history: ProofOnly<History> = proof_only(History { policy, events: log, as_of: now })
+  // Each purchase goes to the campaign that has the credit at its time.
+  claim if succeeds { whole.accounts_for(result.purchases, result.turns) }
+
+  history: ProofOnly<History> = proof_only(whole)
   ordered = log.sorted_by(event => event.order())
   prove is_replay_order(history, ordered)
   var journey = Journey { inactivity: policy.inactivity.length, as_of: now }
   for done, event in ordered {
     invariant journey.agrees_with(history)
     invariant journey.cents() == ordered[..done].sum(each => each.cents())
+    invariant rules.sales_of(journey.purchases) == rules.sales_in(ordered[..done])
     invariant journey.ad_count() == ordered[..done].count(each => not each.is_use())
     invariant every each in ordered[..done] { not rules.is_unlisted(policy, each) }
     invariant journey.has_replayed(history, ordered[..done])
@@ -88,6 +92,7 @@ pub fn follow(policy: Policy, log: [Event], now: Moment) -> Journey {
   proof end_is_reached(journey, history, ordered)
   journey.pass_time(now, history)
   proof no_turn_is_left_out(journey, history)
+  proof sorting_loses_nothing(history, ordered)
   journey
 }
 

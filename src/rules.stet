@@ -1,8 +1,8 @@
 // What a user's journey has to satisfy, in terms of the raw events. Only claims use these, and they
 // share no logic with the code that they judge.
 import ./contest { Ad, AdKind }
-import ./events { Event }
-import ./journey { Stage, Turn }
+import ./events { Event, Price }
+import ./journey { Purchase, Stage, Turn }
 import ./policy { Policy }
 
 // One user's events until `as_of`, in any order, and the policy that they're judged by.
@@ -159,6 +159,30 @@ pub spec fn History.calls_for(self, turns: [Turn]) -> Bool {
   @bears_out(turns) and every at: Moment {
     if at <= @as_of { @has_due_turns(turns, at) }
   }
+}
+
+pub spec fn sale_of(event: Event) -> (Moment, Price)? {
+  if event.action is :purchase(amount) { (event.at, amount) } else { none }
+}
+
+pub spec fn sales_in(events: [Event]) -> [(Moment, Price)] {
+  events.filter_map(event => sale_of(event))
+}
+
+pub spec fn sales_of(purchases: [Purchase]) -> [(Moment, Price)] {
+  purchases.map(purchase => (purchase.at, purchase.amount))
+}
+
+// Whether each purchase goes to the campaign that has the user's credit at that time.
+pub spec fn follow_the_credit(purchases: [Purchase], turns: [Turn]) -> Bool {
+  every purchase in purchases {
+    turn_at(turns, purchase.at) is some(turn) and purchase.credit == turn.credit
+  }
+}
+
+// Whether these are the user's purchases, each listed once and credited as the turns say.
+pub spec fn History.accounts_for(self, purchases: [Purchase], turns: [Turn]) -> Bool {
+  is_permutation(sales_of(purchases), sales_in(@events)) and follow_the_credit(purchases, turns)
 }
 
 // Whether it's an ad for a campaign that the policy doesn't have.

@@ -41,6 +41,8 @@ spec fn Journey.agrees_with(self, history: History) -> Bool {
       true
     })
     and (every ad in @waiting { history.ads().has(ad) and @is_away_at(ad.at) })
+    and rules.follow_the_credit(@purchases, @turns)
+    and (every purchase in @purchases { @last_use is some(last) and purchase.at <= last })
     and (@waiting.is_empty() or @stage() is none | some(:dormant))
 }
 
@@ -266,4 +268,31 @@ proof fn earlier_events_are_done(history: History, ordered: [Event], done: Int) 
   unfold is_replay_order(history, ordered)
   unfold history.ads()
   permutation_has_same_items(ordered, history.events)
+}
+
+proof fn sorting_loses_nothing(history: History, ordered: [Event]) {
+  require is_replay_order(history, ordered)
+
+  claim is_permutation(rules.sales_in(ordered), rules.sales_in(history.events))
+
+  unfold is_replay_order(history, ordered)
+  permutation_filter_map(ordered, history.events, event => rules.sale_of(event))
+}
+
+proof fn permutation_filter_map<T: Exact, U: Exact>(a: [T], b: [T], f: fn(T) -> U?) {
+  require is_permutation(a, b)
+
+  claim is_permutation(a.filter_map(f), b.filter_map(f))
+
+  prove every item in a.filter_map(f) + b.filter_map(f) {
+    a.filter_map(f).count_of(item) == b.filter_map(f).count_of(item)
+  } by {
+    filter_map_count(a, f, item)
+    filter_map_count(b, f, item)
+  }
+}
+
+proof fn filter_map_count<T: Exact, U: Exact>(items: [T], f: fn(T) -> U?, value: U) {
+  claim items.filter_map(f).count_of(value)
+    == items.count(item => f(item) is some(found) and identical(found, value))
 }

@@ -25,6 +25,7 @@ pub spec fn history_of(policy: Policy, log: [Event], as_of: Moment, id: Text) ->
 pub spec fn is_sound(history: History, followed: Journey) -> Bool {
   history.calls_for(followed.turns)
     and history.accounts_for(followed.purchases, followed.turns)
+    and history.upholds(followed.all_rulings(), followed.turns)
     and followed.cents() == history.events.sum(event => event.cents())
     and followed.ad_count() == history.events.count(event => not event.is_use())
 }

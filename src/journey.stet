@@ -40,13 +40,18 @@ pub fn Journey.front_runner(self) -> Ad? { @waiting[try contest.find_winner(@wai
 // Returns a ruling on each of the user's views and clicks, in the order of their events.
 pub fn Journey.rulings(self) -> List<Ruling> {
   claim result.size == @ad_count()
+  claim result == @all_rulings()
 
-  unsettled = @waiting.map(ad => Ruling {
-    ad,
-    verdict: if ad.is_eligible(@as_of) { :pending } else { :expired },
-  })
+  @settled + @waiting.map(ad => ruling_so_far(ad, @as_of))
+}
 
-  @settled + unsettled
+// What `rulings` returns, for claims to use.
+pub spec fn Journey.all_rulings(self) -> [Ruling] {
+  @settled + @waiting.map(ad => ruling_so_far(ad, @as_of))
+}
+
+fn ruling_so_far(ad: Ad, as_of: Moment) -> Ruling {
+  Ruling { ad, verdict: if ad.is_eligible(as_of) { :pending } else { :expired } }
 }
 
 pub spec fn Journey.ad_count(self) -> Int { @settled.size + @waiting.size }
@@ -72,6 +77,9 @@ pub fn follow(policy: Policy, log: [Event], now: Moment) -> Journey {
   // Each purchase goes to the campaign that has the credit at its time.
   claim if succeeds { whole.accounts_for(result.purchases, result.turns) }
 
+  // Each view and click has one verdict, and its reason is true.
+  claim if succeeds { whole.upholds(result.all_rulings(), result.turns) }
+
   history: ProofOnly<History> = proof_only(whole)
   ordered = log.sorted_by(event => event.order())
   prove is_replay_order(history, ordered)
@@ -80,6 +88,7 @@ pub fn follow(policy: Policy, log: [Event], now: Moment) -> Journey {
     invariant journey.agrees_with(history)
     invariant journey.cents() == ordered[..done].sum(each => each.cents())
     invariant rules.sales_of(journey.purchases) == rules.sales_in(ordered[..done])
+    invariant journey.ads() == ordered[..done].filter_map(each => ad_of(policy, each))
     invariant journey.ad_count() == ordered[..done].count(each => not each.is_use())
     invariant every each in ordered[..done] { not rules.is_unlisted(policy, each) }
     invariant journey.has_replayed(history, ordered[..done])
@@ -93,6 +102,7 @@ pub fn follow(policy: Policy, log: [Event], now: Moment) -> Journey {
   journey.pass_time(now, history)
   proof no_turn_is_left_out(journey, history)
   proof sorting_loses_nothing(history, ordered)
+  proof every_ruling_is_true(journey, history)
   journey
 }
 
@@ -110,13 +120,20 @@ fn Journey.pass_time(edit self, now: Moment, history: ProofOnly<History>) {
 fn Journey.apply(edit self, policy: Policy, event: Event, history: ProofOnly<History>) {
   proved require identical(policy, history.policy), history.events.has(event)
   proved require @is_current(history, event.at)
-  proved require if ad_of(policy, event) is some(ad) { history.ads().has(ad) }
+  proved require if ad_of(policy, event) is some(ad) { @is_ready_for_ad(history, ad) }
   proved require if event.is_use() { @is_ready_for_use(history, event.at) }
   proved require if event.action is :session | :purchase(_) {
     not @awaits_install(history, event.at)
   }
 
   claim @agrees_with(history)
+  claim fails == rules.is_unlisted(policy, event)
+  claim @cents() == (old self).cents() + event.cents()
+  claim rules.sales_of(@purchases) == rules.sales_of(old @purchases) + rules.sales_in([event])
+  claim @ads() == (old self).ads() + if ad_of(policy, event) is some(ad) { [ad] } else { [] }
+  claim if succeeds {
+    @ad_count() == (old self).ad_count() + Int(not event.is_use())
+  }
 
   match event.action {
     :view(campaign) => @see(find_ad(policy, campaign, :view, event.at), history)
@@ -136,9 +153,10 @@ fn find_ad(policy: Policy, campaign: Str, kind: AdKind, at: Moment) -> Ad {
 }
 
 fn Journey.see(edit self, take ad: Ad, history: ProofOnly<History>) {
-  proved require @is_current(history, ad.at), history.ads().has(ad)
+  proved require @is_current(history, ad.at), @is_ready_for_ad(history, ad)
   claim @agrees_with(history)
 
+  prove @is_away_at(ad.at) or history.is_true(Ruling { ad, verdict: :user_was_active })
   match @stage() {
     none | some(:dormant) => @waiting.push(ad)
     some(:new | :active | :won_back) => @settled.push(Ruling { ad, verdict: :user_was_active })
@@ -168,6 +186,8 @@ fn Journey.use_app(edit self, at: Moment, history: ProofOnly<History>) {
   match @stage() {
     none => {
       // They installed before the events begin, so none of these ads brought them.
+      prove history.is_first_use(at)
+      prove every ad in @waiting { history.is_true(Ruling { ad, verdict: :already_installed }) }
       @settled.append(@waiting.map(ad => Ruling { ad, verdict: :already_installed }))
       @waiting.clear()
       @turns.push(Turn { at, stage: :active, credit: none })
@@ -190,6 +210,7 @@ fn Journey.hold_contest(edit self, at: Moment, stage: Stage, history: ProofOnly<
   outcome = contest.judge(@waiting, at)
   proof no_turn_is_skipped(self, history, at)
   proof winner_is_best(history, @waiting, at)
+  proof contest_rulings_are_true(history, @waiting, at, outcome)
   @waiting.clear()
   @turns.push(Turn { at, stage, credit: outcome.winner })
   @settled.extend(outcome.rulings)

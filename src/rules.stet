@@ -1,6 +1,6 @@
 // What a user's journey has to satisfy, in terms of the raw events. Only claims use these, and they
 // share no logic with the code that they judge.
-import ./contest { Ad, AdKind }
+import ./contest { Ad, AdKind, Ruling, explains }
 import ./events { Event, Price }
 import ./journey { Purchase, Stage, Turn }
 import ./policy { Policy }
@@ -39,6 +39,9 @@ pub spec fn History.is_return(self, at: Moment) -> Bool {
   @has_use_at(at) and @was_away(at, at) and not @is_first_use(at)
 }
 
+// Credit is decided at these times, and at no others.
+pub spec fn History.is_contest(self, at: Moment) -> Bool { @is_first_install(at) or @is_return(at) }
+
 // Whether the inactivity period ran out at exactly `at`.
 pub spec fn History.is_lapse(self, at: Moment) -> Bool {
   @was_away(at, at) and any event in @events {
@@ -53,7 +56,7 @@ pub spec fn History.has_two_uses_at(self, at: Moment) -> Bool {
 
 // Whether there's a use at `at` besides any that is a first install or a return.
 pub spec fn History.is_ordinary_use(self, at: Moment) -> Bool {
-  @has_use_at(at) and (@has_two_uses_at(at) or not (@is_first_install(at) or @is_return(at)))
+  @has_use_at(at) and (@has_two_uses_at(at) or not @is_contest(at))
 }
 
 // A view or a click with its campaign's terms, or none for any other event.
@@ -183,6 +186,61 @@ pub spec fn follow_the_credit(purchases: [Purchase], turns: [Turn]) -> Bool {
 // Whether these are the user's purchases, each listed once and credited as the turns say.
 pub spec fn History.accounts_for(self, purchases: [Purchase], turns: [Turn]) -> Bool {
   is_permutation(sales_of(purchases), sales_in(@events)) and follow_the_credit(purchases, turns)
+}
+
+// Whether the user was away when they saw this ad, and hasn't used the app since.
+pub spec fn History.is_unanswered(self, ad: Ad) -> Bool {
+  every event in @events {
+    if event.is_use() { ad.at - event.at >= @policy.inactivity.length }
+  }
+}
+
+pub spec fn History.is_pending(self, ad: Ad) -> Bool { @is_unanswered(ad) and is_open(ad, @as_of) }
+
+// Whether the events bear out what a ruling says of its ad.
+pub spec fn History.is_true(self, ruling: Ruling) -> Bool {
+  opaque
+  ad = ruling.ad
+  match ruling.verdict {
+    :won(turn) => @is_contest(turn) and @is_best(ad, turn)
+    :beaten(turn, reason, winner) => @is_contest(turn)
+      and @is_eligible(ad, turn)
+      and any best in @ads() {
+        @is_best(best, turn) and best.campaign == winner and explains(reason, ad, best)
+      }
+    :outside_window(turn) =>
+      @is_contest(turn) and @was_away(ad.at, turn) and turn - ad.at >= ad.window
+    :user_was_active => not @was_away(ad.at, ad.at)
+    :already_installed => any first in @events {
+      ad.at <= first.at and @is_first_use(first.at) and not @has_install_at(first.at)
+    }
+    :expired => @is_unanswered(ad) and @as_of - ad.at >= ad.window
+    :pending => @is_pending(ad)
+  }
+}
+
+pub spec fn wins_in(rulings: [Ruling]) -> [(Moment, Text)] {
+  rulings.filter_map(ruling => if ruling.verdict is :won(turn) {
+    (turn, ruling.ad.campaign)
+  } else {
+    none
+  })
+}
+
+pub spec fn awards_in(turns: [Turn]) -> [(Moment, Text)] {
+  turns.filter_map(turn => if turn.stage is :new | :won_back and turn.credit is some(campaign) {
+    (turn.at, campaign)
+  } else {
+    none
+  })
+}
+
+// Whether each of the user's ads has one ruling, which is true, and exactly one ad has won each
+// time that a campaign took the credit.
+pub spec fn History.upholds(self, rulings: [Ruling], turns: [Turn]) -> Bool {
+  is_permutation(rulings.map(ruling => ruling.ad), @ads())
+    and (every ruling in rulings { @is_true(ruling) })
+    and wins_in(rulings) == awards_in(turns)
 }
 
 // Whether it's an ad for a campaign that the policy doesn't have.

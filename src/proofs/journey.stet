@@ -41,6 +41,9 @@ spec fn Journey.agrees_with(self, history: History) -> Bool {
       true
     })
     and (every ad in @waiting { history.ads().has(ad) and @is_away_at(ad.at) })
+    and @as_of == history.as_of
+    and (every ruling in @settled { history.is_true(ruling) })
+    and rules.wins_in(@settled) == rules.awards_in(@turns)
     and rules.follow_the_credit(@purchases, @turns)
     and (every purchase in @purchases { @last_use is some(last) and purchase.at <= last })
     and (@waiting.is_empty() or @stage() is none | some(:dormant))
@@ -67,11 +70,17 @@ spec fn Journey.is_current(self, history: History, now: Moment) -> Bool {
   @has_reached(history, now) and @is_away_at(now) == (@stage() is none | some(:dormant))
 }
 
+// An ad is replayed before any use at the same instant.
+spec fn Journey.is_ready_for_ad(self, history: History, ad: Ad) -> Bool {
+  history.ads().has(ad) and @last_use != ad.at
+}
+
 // Whether a use at `at` is still to be replayed, and each ad that could win it is waiting.
 spec fn Journey.is_ready_for_use(self, history: History, at: Moment) -> Bool {
   history.has_use_at(at)
     and (@last_use != at or history.has_two_uses_at(at))
     and @has_ads_until(history, at)
+    and every ad in @waiting { ad.at <= at }
 }
 
 spec fn Journey.awaits_install(self, history: History, at: Moment) -> Bool {
@@ -89,6 +98,7 @@ spec fn Journey.has_replayed(self, history: History, done: [Event]) -> Bool {
       true
     })
     and (@stage() != :dormant or (done.last() is some(event) and @is_away_at(event.at)))
+    and (every ad in @waiting { done.last() is some(event) and ad.at <= event.at })
     and every event in done {
       if ad_of(history.policy, event) is some(ad) and @is_away_at(ad.at) { @waiting.has(ad) }
     }
@@ -101,7 +111,7 @@ proof fn next_event_is_reached(journey: Journey, history: History, ordered: [Eve
 
   spec next = ordered[done]
   claim history.events.has(next) and journey.has_reached(history, next.at)
-  claim if ad_of(history.policy, next) is some(ad) { history.ads().has(ad) }
+  claim if ad_of(history.policy, next) is some(ad) { journey.is_ready_for_ad(history, ad) }
   claim if next.is_use() { journey.is_ready_for_use(history, next.at) }
   claim if next.action is :session | :purchase(_) { not journey.awaits_install(history, next.at) }
   claim if journey.last_use != next.at { uses_at(ordered[..done], next.at) == 0 }
@@ -239,6 +249,74 @@ proof fn winner_is_best(history: History, ads: [Ad], at: Moment) {
   claim history.is_earned(contest.find_winner(ads, at).map(best => ads[best].campaign), at)
 }
 
+proof fn contest_rulings_are_true(
+  history: History,
+  ads: [Ad],
+  at: Moment,
+  outcome: contest.Outcome,
+) {
+  require are_contenders(history, ads, at), history.is_contest(at), every ad in ads { ad.at <= at }
+  require contest.judge(ads, at) returns _, outcome == contest.judge(ads, at)
+
+  claim every ruling in outcome.rulings { history.is_true(ruling) }
+  claim outcome.rulings.map(ruling => ruling.ad) == ads
+  claim if outcome.winner is some(campaign) {
+    rules.wins_in(outcome.rulings) == [(at, campaign)]
+  } else {
+    rules.wins_in(outcome.rulings).size == 0
+  }
+
+  winner_is_best(history, ads, at)
+  prove every i in 0..ads.size { history.is_true(outcome.rulings[i]) } by {
+    unfold history.is_true(outcome.rulings[i])
+  }
+
+  if contest.find_winner(ads, at) is some(best) {
+    no_wins(outcome.rulings[..best])
+    no_wins(outcome.rulings[best + 1..])
+    prove outcome.rulings
+      == outcome.rulings[..best] + [outcome.rulings[best]] + outcome.rulings[best + 1..]
+  } else {
+    no_wins(outcome.rulings)
+  }
+}
+
+proof fn no_wins(rulings: [Ruling]) {
+  require every ruling in rulings { ruling.verdict is not :won(_) }
+
+  claim rules.wins_in(rulings).size == 0
+}
+
+spec fn Journey.ads(self) -> [Ad] { @settled.map(ruling => ruling.ad) + @waiting }
+
+// After the last event, the ads that are waiting are those that no use of the app has answered.
+proof fn waiting_ads_are_unanswered(journey: Journey, history: History) {
+  require journey.agrees_with(history), journey.has_every_use(history)
+  require every event in history.events { event.at <= history.as_of }
+
+  claim every ad in history.ads() {
+    ad.at <= history.as_of and history.is_unanswered(ad) == journey.is_away_at(ad.at)
+  }
+
+  unfold history.ads()
+}
+
+proof fn every_ruling_is_true(journey: Journey, history: History) {
+  require journey.agrees_with(history), journey.has_every_use(history)
+  require every event in history.events { event.at <= history.as_of }
+  require is_permutation(journey.ads(), history.ads())
+
+  claim history.upholds(journey.all_rulings(), journey.turns)
+
+  waiting_ads_are_unanswered(journey, history)
+  prove every ad in journey.waiting { history.is_true(ruling_so_far(ad, journey.as_of)) } by {
+    unfold history.is_true(ruling_so_far(ad, journey.as_of))
+  }
+
+  no_wins(journey.waiting.map(ad => ruling_so_far(ad, journey.as_of)))
+  prove journey.all_rulings().map(ruling => ruling.ad) == journey.ads()
+}
+
 // Whether `ordered` has the history's events, in the order that they replay in.
 spec fn is_replay_order(history: History, ordered: [Event]) -> Bool {
   opaque
@@ -274,9 +352,12 @@ proof fn sorting_loses_nothing(history: History, ordered: [Event]) {
   require is_replay_order(history, ordered)
 
   claim is_permutation(rules.sales_in(ordered), rules.sales_in(history.events))
+  claim is_permutation(ordered.filter_map(event => ad_of(history.policy, event)), history.ads())
 
   unfold is_replay_order(history, ordered)
   permutation_filter_map(ordered, history.events, event => rules.sale_of(event))
+  unfold history.ads()
+  permutation_filter_map(ordered, history.events, event => ad_of(history.policy, event))
 }
 
 proof fn permutation_filter_map<T: Exact, U: Exact>(a: [T], b: [T], f: fn(T) -> U?) {

@@ -26,6 +26,10 @@ pub spec fn is_sound(history: History, followed: Journey) -> Bool {
   history.calls_for(followed.turns)
     and history.accounts_for(followed.purchases, followed.turns)
     and history.upholds(followed.all_rulings(), followed.turns)
+    and followed.stage() == rules.turn_at(followed.turns, history.as_of)?.stage
+    and followed.credit() == rules.turn_at(followed.turns, history.as_of)?.credit
+    and history.is_dormant_from(followed.dormant_from())
+    and history.is_front_runner(followed.front_runner())
     and followed.cents() == history.events.sum(event => event.cents())
     and followed.ad_count() == history.events.count(event => not event.is_use())
 }

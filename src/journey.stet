@@ -80,6 +80,10 @@ pub fn follow(policy: Policy, log: [Event], now: Moment) -> Journey {
   // Each view and click has one verdict, and its reason is true.
   claim if succeeds { whole.upholds(result.all_rulings(), result.turns) }
 
+  // It says when the credit can change, and who would take it now.
+  claim if succeeds { whole.is_dormant_from(result.dormant_from()) }
+  claim if succeeds { whole.is_front_runner(result.front_runner()) }
+
   history: ProofOnly<History> = proof_only(whole)
   ordered = log.sorted_by(event => event.order())
   prove is_replay_order(history, ordered)
@@ -103,6 +107,7 @@ pub fn follow(policy: Policy, log: [Event], now: Moment) -> Journey {
   proof no_turn_is_left_out(journey, history)
   proof sorting_loses_nothing(history, ordered)
   proof every_ruling_is_true(journey, history)
+  proof front_runner_is_best(journey, history)
   journey
 }
 

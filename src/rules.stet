@@ -243,6 +243,24 @@ pub spec fn History.upholds(self, rulings: [Ruling], turns: [Turn]) -> Bool {
     and wins_in(rulings) == awards_in(turns)
 }
 
+// Whether `leader` is the best of the ads that are pending, or is none and no ad is.
+pub spec fn History.is_front_runner(self, leader: Ad?) -> Bool {
+  ad = leader else return every other in @ads() { not @is_pending(other) }
+  @ads().has(ad) and @is_pending(ad) and every rival in @ads() {
+    if @is_pending(rival) { not outranks(rival, ad) }
+  }
+}
+
+// Whether `from` is one inactivity period after the user's last use, or is none and there's no use.
+pub spec fn History.is_dormant_from(self, from: Moment?) -> Bool {
+  at = from else return every event in @events { not event.is_use() }
+  any last in @events {
+    last.is_use() and at == last.at + @policy.inactivity.length and every event in @events {
+      if event.is_use() { event.at <= last.at }
+    }
+  }
+}
+
 // Whether it's an ad for a campaign that the policy doesn't have.
 pub spec fn is_unlisted(policy: Policy, event: Event) -> Bool {
   event.action is :view(name) | :click(name) and not policy.campaigns.has(name)

@@ -128,7 +128,9 @@ proof fn end_is_reached(journey: Journey, history: History, ordered: [Event]) {
   require journey.agrees_with(history), journey.has_replayed(history, ordered)
 
   claim journey.has_reached(history, history.as_of) and journey.has_every_use(history)
+  claim journey.has_ads_until(history, history.as_of)
 
+  unfold history.ads()
   unfold is_replay_order(history, ordered)
   permutation_has_same_items(ordered, history.events)
   if journey.last_use is some(last) { uses_are_counted(history, ordered, ordered.size, last) }
@@ -315,6 +317,16 @@ proof fn every_ruling_is_true(journey: Journey, history: History) {
 
   no_wins(journey.waiting.map(ad => ruling_so_far(ad, journey.as_of)))
   prove journey.all_rulings().map(ruling => ruling.ad) == journey.ads()
+}
+
+proof fn front_runner_is_best(journey: Journey, history: History) {
+  require journey.agrees_with(history), journey.has_every_use(history)
+  require every event in history.events { event.at <= history.as_of }
+  require journey.has_ads_until(history, history.as_of)
+
+  claim history.is_front_runner(journey.front_runner())
+
+  waiting_ads_are_unanswered(journey, history)
 }
 
 // Whether `ordered` has the history's events, in the order that they replay in.

@@ -6,7 +6,7 @@ import ./events { Event }
 import ./journey { Journey }
 import ./policy { Policy }
 import ./rules { History }
-import ./totals { Totals }
+import ./totals { Figure, Totals }
 
 pub data User { id: Text, journey: Journey }
 
@@ -34,6 +34,10 @@ pub spec fn is_sound(history: History, followed: Journey) -> Bool {
     and followed.ad_count() == history.events.count(event => not event.is_use())
 }
 
+pub spec fn shares(users: [User], credit: Text?, figure: Figure) -> Int {
+  users.sum(user => totals.share(user.journey, credit, figure))
+}
+
 // Reports how things stood at `as_of`, leaving out later events. They may come in any order.
 pub fn replay(policy: Policy, log: [Event], as_of: Moment) -> Report {
   // The totals match revenue.
@@ -42,11 +46,13 @@ pub fn replay(policy: Policy, log: [Event], as_of: Moment) -> Report {
       == log.filter(event => event.at <= as_of).sum(event => event.cents())
   }
 
-  // A campaign's revenue is that of the purchases that are credited to it.
+  // A campaign's revenue is that of the purchases that are credited to it, and its counts are
+  // those of its users' turns, verdicts and purchases.
   claim if succeeds {
     every credit: Text? {
-      result.totals.cents(credit)
-        == result.users.sum(user => totals.cents_for(user.journey.purchases, credit))
+      every figure: Figure {
+        result.totals.of(credit).figure(figure) == shares(result.users, credit, figure)
+      }
     }
   }
 
@@ -68,6 +74,12 @@ pub fn replay(policy: Policy, log: [Event], as_of: Moment) -> Report {
 
     invariant all.overall.revenue.units
       == histories.entry_list()[..users.size].sum(entry => entry.value.sum(event => event.cents()))
+
+    invariant every credit: Text? {
+      every figure: Figure {
+        all.of(credit).figure(figure) == shares(users, credit, figure)
+      }
+    }
 
     followed = journey.follow(policy, history, as_of)
     prove identical(history, past.filter(event => event.user == id))

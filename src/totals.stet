@@ -1,6 +1,7 @@
 // Adds up what each campaign was credited with.
+import ./contest { Ruling }
 import ./events { Money }
-import ./journey { Journey, Purchase }
+import ./journey { Journey, Purchase, Stage, Turn }
 
 pub data Total {
   new_users: Int = 0,
@@ -11,22 +12,66 @@ pub data Total {
   revenue: Money = 0,
 }
 
+// Names one of a Total's fields, so that a claim can cover them all.
+pub type Figure = new_users | win_backs | users_held | rejected_ads | purchases | cents
+
+pub spec fn Total.figure(self, figure: Figure) -> Int {
+  match figure {
+    :new_users => @new_users
+    :win_backs => @win_backs
+    :users_held => @users_held
+    :rejected_ads => @rejected_ads
+    :purchases => @purchases
+    :cents => @revenue.units
+  }
+}
+
 pub data RevenueTooLarge {}
 
 // What no campaign was credited with is under the key none.
 pub type Totals { by_credit: Map<Text?, Total> = Map(), pub readonly overall: Total = Total {} }
-  // The campaigns' revenue and the uncredited revenue add up to the whole.
-  claim @by_credit.values().sum(total => total.revenue.units) == @overall.revenue.units
+  // In each figure, the campaigns' totals and the uncredited one add up to the whole.
+  claim every figure: Figure {
+    @by_credit.values().sum(total => total.figure(figure)) == @overall.figure(figure)
+  }
 
 pub fn Totals.new() -> Totals { Totals {} }
 
 // Returns a campaign's total, or for none, what no campaign was credited with.
 pub fn Totals.of(self, credit: Text?) -> Total { @by_credit.get(credit) else Total {} }
 
-pub spec fn Totals.cents(self, credit: Text?) -> Int { @of(credit).revenue.units }
+// What one user adds to a figure of a campaign's total.
+pub spec fn share(user: Journey, credit: Text?, figure: Figure) -> Int {
+  opaque
+  from_purchases(user.purchases, credit, figure)
+    + from_turns(user.turns, credit, figure)
+    + from_rulings(user.all_rulings(), credit, figure)
+    + Int(figure is :users_held and user.turns.last() is some(turn) and turn.credit == credit)
+}
 
-pub spec fn cents_for(purchases: [Purchase], credit: Text?) -> Int {
-  purchases.sum(purchase => if purchase.credit == credit { purchase.amount.units } else { 0 })
+spec fn from_purchases(purchases: [Purchase], credit: Text?, figure: Figure) -> Int {
+  match figure {
+    :purchases => purchases.count(each => each.credit == credit)
+    :cents => purchases.sum(each => if each.credit == credit { each.amount.units } else { 0 })
+    else => 0
+  }
+}
+
+spec fn from_turns(turns: [Turn], credit: Text?, figure: Figure) -> Int {
+  match figure {
+    :new_users => turns.count(turn => turn.stage is :new and turn.credit == credit)
+    :win_backs => turns.count(turn => turn.stage is :won_back and turn.credit == credit)
+    else => 0
+  }
+}
+
+spec fn from_rulings(rulings: [Ruling], credit: Text?, figure: Figure) -> Int {
+  if figure is not :rejected_ads { return 0 }
+  rulings.count(ruling => credit == ruling.ad.campaign and ruling.verdict is not :won(_) | :pending)
+}
+
+pub spec fn Totals.gain(self, before: Totals, credit: Text?, figure: Figure) -> Int {
+  @of(credit).figure(figure) - before.of(credit).figure(figure)
 }
 
 pub fn Totals.add_user(edit self, user: Journey) {
@@ -34,18 +79,33 @@ pub fn Totals.add_user(edit self, user: Journey) {
     @overall.revenue.units == old @overall.revenue.units + user.cents()
   }
 
-  // Each purchase goes to the campaign that it's credited to, and to no other.
+  // Each purchase, user and rejection goes to its own campaign, and to no other.
   claim if succeeds {
     every credit: Text? {
-      @cents(credit) == (old self).cents(credit) + cents_for(user.purchases, credit)
+      every figure: Figure {
+        @gain(old self, credit, figure) == share(user, credit, figure)
+      }
     }
   }
 
-  for purchase in user.purchases {
+  for done, purchase in user.purchases {
+    invariant every credit: Text? {
+      every figure: Figure {
+        @gain(old self, credit, figure) == from_purchases(user.purchases[..done], credit, figure)
+      }
+    }
+
     @add(purchase.credit, Total { purchases: 1, revenue: purchase.amount })
   }
 
-  for turn in user.turns {
+  spec before_turns = self
+  for done, turn in user.turns {
+    invariant every credit: Text? {
+      every figure: Figure {
+        @gain(before_turns, credit, figure) == from_turns(user.turns[..done], credit, figure)
+      }
+    }
+
     match turn.stage {
       :new => @add(turn.credit, Total { new_users: 1 })
       :won_back => @add(turn.credit, Total { win_backs: 1 })
@@ -53,7 +113,15 @@ pub fn Totals.add_user(edit self, user: Journey) {
     }
   }
 
-  for ruling in user.rulings() {
+  spec before_rulings = self
+  rulings = user.rulings()
+  for done, ruling in rulings {
+    invariant every credit: Text? {
+      every figure: Figure {
+        @gain(before_rulings, credit, figure) == from_rulings(rulings[..done], credit, figure)
+      }
+    }
+
     if ruling.verdict.is_rejection() { @add(ruling.ad.campaign, Total { rejected_ads: 1 }) }
   }
 
@@ -67,8 +135,9 @@ fn Totals.add(edit self, credit: Text?, more: Total) {
 
   claim if succeeds {
     every other: Text? {
-      @cents(other)
-        == (old self).cents(other) + if other == credit { more.revenue.units } else { 0 }
+      every figure: Figure {
+        @gain(old self, other, figure) == if other == credit { more.figure(figure) } else { 0 }
+      }
     }
   }
 

@@ -2,6 +2,8 @@
 
 must only panic explicitly
 
+part proofs/credit
+
 import ./events { Event }
 import ./journey { Journey }
 import ./policy { Policy }
@@ -34,16 +36,36 @@ pub spec fn is_sound(history: History, followed: Journey) -> Bool {
     and followed.ad_count() == history.events.count(event => not event.is_use())
 }
 
+// Whether everyone with an event is listed once, in order, and nobody else is.
+pub spec fn lists_everyone(users: [User], log: [Event]) -> Bool {
+  opaque
+  (every event in log {
+    any user in users { user.id == event.user }
+  })
+    and (every user in users {
+      any event in log { user.id == event.user }
+    })
+    and every i in 1..users.size { users[i - 1].id < users[i].id }
+}
+
 pub spec fn shares(users: [User], credit: Text?, figure: Figure) -> Int {
   users.sum(user => totals.share(user.journey, credit, figure))
 }
 
 // Reports how things stood at `as_of`, leaving out later events. They may come in any order.
 pub fn replay(policy: Policy, log: [Event], as_of: Moment) -> Report {
+  spec counted = log.filter(event => event.at <= as_of)
+
+  // Events are refused only for a campaign that isn't listed, or for revenue that doesn't fit.
+  claim fails
+    == (counted.any(event => rules.is_unlisted(policy, event))
+      or counted.sum(event => event.cents()) > Int.max_value())
+
+  claim if succeeds { lists_everyone(result.users, counted) }
+
   // The totals match revenue.
   claim if succeeds {
-    result.totals.overall.revenue.units
-      == log.filter(event => event.at <= as_of).sum(event => event.cents())
+    result.totals.overall.revenue.units == counted.sum(event => event.cents())
   }
 
   // A campaign's revenue is that of the purchases that are credited to it, and its counts are
@@ -64,17 +86,22 @@ pub fn replay(policy: Policy, log: [Event], as_of: Moment) -> Report {
   }
 
   past = log.filter(event => event.at <= as_of)
+  prove identical(past, counted)
   histories = past.group_by(event => event.user)
-  proof sum_by_groups(past, event => event.user, histories, event => event.cents())
+  proof groups_add_up(histories, past)
   var users = List<User>(), all = Totals.new()
   for id, history in histories {
+    invariant every i, user in users { user.id == histories.entry_list()[i].key }
+    invariant every entry in histories.entry_list()[..users.size] {
+      not entry.value.any(event => rules.is_unlisted(policy, event))
+    }
+
     invariant every user in users {
       is_sound(history_of(policy, log, as_of, user.id), user.journey)
     }
 
-    invariant all.overall.revenue.units
-      == histories.entry_list()[..users.size].sum(entry => entry.value.sum(event => event.cents()))
-
+    invariant users.size <= histories.size
+      and all.overall.revenue.units == cents_so_far(histories, users.size)
     invariant every credit: Text? {
       every figure: Figure {
         all.of(credit).figure(figure) == shares(users, credit, figure)
@@ -83,12 +110,14 @@ pub fn replay(policy: Policy, log: [Event], as_of: Moment) -> Report {
 
     followed = journey.follow(policy, history, as_of)
     prove identical(history, past.filter(event => event.user == id))
-    prove identical(past, log.filter(event => event.at <= as_of))
     prove identical(History { policy, events: history, as_of }, history_of(policy, log, as_of, id))
+    proof revenue_only_grows(histories, users.size)
     all.add_user(followed)
     users.push(User { id, journey: followed })
   }
 
+  spec unsorted = users
   users.sort_by(user => user.id[..])
+  proof everyone_is_listed(histories, past, unsorted, users)
   Report { users, totals: all }
 }

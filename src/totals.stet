@@ -34,6 +34,7 @@ pub type Totals { by_credit: Map<Text?, Total> = Map(), pub readonly overall: To
   claim every figure: Figure {
     @by_credit.values().sum(total => total.figure(figure)) == @overall.figure(figure)
   }
+  claim every _, total in @by_credit { total.revenue >= 0 }
 
 pub fn Totals.new() -> Totals { Totals {} }
 
@@ -75,6 +76,7 @@ pub spec fn Totals.gain(self, before: Totals, credit: Text?, figure: Figure) -> 
 }
 
 pub fn Totals.add_user(edit self, user: Journey) {
+  claim fails == (old @overall.revenue.units + user.cents() > Int.max_value())
   claim if succeeds {
     @overall.revenue.units == old @overall.revenue.units + user.cents()
   }
@@ -89,6 +91,8 @@ pub fn Totals.add_user(edit self, user: Journey) {
   }
 
   for done, purchase in user.purchases {
+    invariant @overall.revenue.units
+      == old @overall.revenue.units + user.purchases[..done].sum(each => each.amount.units)
     invariant every credit: Text? {
       every figure: Figure {
         @gain(old self, credit, figure) == from_purchases(user.purchases[..done], credit, figure)
@@ -129,6 +133,9 @@ pub fn Totals.add_user(edit self, user: Journey) {
 }
 
 fn Totals.add(edit self, credit: Text?, more: Total) {
+  proved require more.revenue >= 0
+
+  claim fails == (old @overall.revenue.units + more.revenue.units > Int.max_value())
   claim if succeeds {
     @overall.revenue.units == old @overall.revenue.units + more.revenue.units
   }
@@ -141,6 +148,7 @@ fn Totals.add(edit self, credit: Text?, more: Total) {
     }
   }
 
+  prove @of(credit).figure(:cents) <= @overall.figure(:cents)
   overall = @overall.plus(more)
   @by_credit[credit] = @of(credit).plus(more)
   @overall = overall

@@ -1,0 +1,75 @@
+// Lemmas about grouping events by user.
+part of credit
+
+spec fn cents_in(log: [Event]) -> Int {
+  claim result >= 0
+
+  log.sum(event => event.cents())
+}
+
+spec fn are_groups_of(histories: Map<Text, List<Event>>, log: [Event]) -> Bool {
+  (every event in log { histories.has(event.user) }) and every id, history in histories {
+    history.size > 0 and identical(history, log.filter(event => event.user == id))
+  }
+}
+
+// The revenue from the first `done` users.
+spec fn cents_so_far(histories: Map<Text, List<Event>>, done: Int) -> Int {
+  opaque
+
+  require 0 <= done <= histories.size
+
+  histories.entry_list()[..done].sum(entry => cents_in(entry.value))
+}
+
+proof fn groups_add_up(histories: Map<Text, List<Event>>, log: [Event]) {
+  require are_groups_of(histories, log)
+
+  claim cents_so_far(histories, 0) == 0
+  claim cents_so_far(histories, histories.size) == cents_in(log)
+
+  sum_by_groups(log, event => event.user, histories, event => event.cents())
+  unfold cents_so_far(histories, histories.size)
+}
+
+// No purchase is negative, so if the first users' revenue doesn't fit, nor does everyone's.
+proof fn revenue_only_grows(histories: Map<Text, List<Event>>, done: Int) {
+  require 0 <= done < histories.size
+
+  claim cents_so_far(histories, done + 1)
+    == cents_so_far(histories, done) + cents_in(histories.entry_list()[done].value)
+  claim cents_so_far(histories, done + 1) <= cents_so_far(histories, histories.size)
+
+  unfold cents_so_far(histories, done)
+  unfold cents_so_far(histories, done + 1)
+  unfold cents_so_far(histories, histories.size)
+  prove histories.entry_list()[done + 1..].sum(entry => cents_in(entry.value)) >= 0
+}
+
+proof fn everyone_is_listed(
+  histories: Map<Text, List<Event>>,
+  log: [Event],
+  unsorted: [User],
+  users: [User],
+) {
+  require are_groups_of(histories, log), unsorted.size == histories.size
+  require every i, user in unsorted { user.id == histories.entry_list()[i].key }
+  require is_permutation(users, unsorted),
+    every i in 1..users.size { users[i - 1].id <= users[i].id }
+
+  claim lists_everyone(users, log)
+
+  unfold lists_everyone(users, log)
+  permutation_has_same_items(users, unsorted)
+  prove every id, history in histories { log.has(history[0]) and history[0].user == id }
+  prove every user in unsorted {
+    any event in log { user.id == event.user }
+  }
+
+  prove every event in log {
+    any user in unsorted { user.id == event.user }
+  }
+
+  prove unsorted.all_distinct(user => user.id)
+  prove users.all_distinct(user => user.id)
+}

@@ -2,11 +2,12 @@
 // the terms in rules.stet, so that a mistake in those can't excuse one in the code.
 part proofs/harms
 
+import ./contest { Ad }
 import ./credit { User, history_of, replay }
 import ./events { Event }
-import ./journey { Turn }
+import ./journey { Purchase, Turn }
 import ./policy { Policy }
-import ./rules { History, ad_of }
+import ./rules { History, ad_of, turn_at }
 
 spec fn is_open_click(policy: Policy, event: Event, campaign: Str, at: Moment) -> Bool {
   terms = policy.campaigns.get(campaign) else return false
@@ -41,6 +42,8 @@ spec fn is_won_by_a_click(policy: Policy, log: [Event], id: Text, turn: Turn) ->
       and turn.credit == campaign
   }
 }
+
+spec fn credit_at(turns: [Turn], at: Moment) -> Text? { (try turn_at(turns, at)).credit }
 
 // A campaign wins a user only with a view or a click by that user, inside its window.
 pub proof fn no_credit_outside_a_window(
@@ -84,4 +87,90 @@ pub proof fn no_view_beats_a_click(
   claim is_won_by_a_click(policy, log, user.id, turn)
 
   a_live_click_wins(policy, log, as_of, click, turn)
+}
+
+// Nobody is new twice, or new after any use of the app, however often they reinstall.
+pub proof fn no_reinstall_is_new(policy: Policy, log: [Event], as_of: Moment, user: User, i: Size) {
+  require replay(policy, log, as_of) returns report and report.users.has(user)
+  require i < user.journey.turns.size, user.journey.turns[i].stage is :new
+
+  claim i == 0
+  claim every use in log {
+    if use.user == user.id and use.is_use() { user.journey.turns[i].at <= use.at }
+  }
+
+  history_is_from_log(policy, log, as_of, user.id)
+}
+
+// For the inactivity period after any use of the app, nobody is won back or changes campaign.
+pub proof fn no_active_user_is_won_back(
+  policy: Policy,
+  log: [Event],
+  as_of: Moment,
+  user: User,
+  use: Event,
+) {
+  require replay(policy, log, as_of) returns report and report.users.has(user)
+  require log.has(use), use.user == user.id, use.is_use()
+
+  spec turns = user.journey.turns
+  claim every i in 0..turns.size {
+    if 0s < turns[i].at - use.at < policy.inactivity.length {
+      turns[i].stage is :active and i > 0 and turns[i].credit == turns[i - 1].credit
+    }
+  }
+
+  history_is_from_log(policy, log, as_of, user.id)
+  if use.at <= as_of {
+    first_turn_is_no_later(history_of(policy, log, as_of, user.id), turns, use.at)
+  }
+}
+
+// A campaign is only paid for a purchase if it's in the policy, and the buyer had seen its ad.
+pub proof fn no_revenue_without_an_ad(
+  policy: Policy,
+  log: [Event],
+  as_of: Moment,
+  user: User,
+  purchase: Purchase,
+) {
+  require replay(policy, log, as_of) returns report and report.users.has(user)
+  require user.journey.purchases.has(purchase)
+
+  claim if purchase.credit is some(campaign) {
+    policy.campaigns.has(campaign) and any ad in log {
+      ad.user == user.id
+        and ad.at <= purchase.at
+        and ad.action is :view(name) | :click(name)
+        and name == campaign
+    }
+  }
+
+  credit_is_from_last_contest(user.journey.turns, purchase.at)
+  if last_contest(user.journey.turns, purchase.at) is some(turn) {
+    no_credit_outside_a_window(policy, log, as_of, user, turn)
+  }
+}
+
+// Reordering the rows doesn't change who has a user's credit at any time.
+pub proof fn no_credit_from_row_order(
+  policy: Policy,
+  log: [Event],
+  shuffled: [Event],
+  as_of: Moment,
+  user: User,
+  twin: User,
+  at: Moment,
+) {
+  require is_permutation(log, shuffled)
+  require replay(policy, log, as_of) returns report and report.users.has(user)
+  require replay(policy, shuffled, as_of) returns other and other.users.has(twin)
+  require user.id == twin.id
+
+  claim credit_at(user.journey.turns, at) == credit_at(twin.journey.turns, at)
+
+  spec (first, second) =
+    (history_of(policy, log, as_of, user.id), history_of(policy, shuffled, as_of, user.id))
+  shuffling_keeps_histories(policy, log, shuffled, as_of, user.id)
+  same_events_give_same_credit(first, second, user.journey.turns, twin.journey.turns, at)
 }

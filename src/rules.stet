@@ -137,6 +137,8 @@ pub spec fn is_orderly(turns: [Turn]) -> Bool {
 
 // The turn that's in force once everything at `at` has happened.
 pub spec fn turn_at(turns: [Turn], at: Moment) -> Turn? {
+  claim if result is some(turn) { turns.has(turn) and turn.at <= at }
+
   last = try turns.last()
   if last.at <= at { last } else { turn_at(turns[..turns.size - 1], at) }
 }

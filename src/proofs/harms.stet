@@ -81,3 +81,128 @@ proof fn a_live_click_wins(policy: Policy, log: [Event], as_of: Moment, click: E
     live_clicks_are_eligible(policy, log, as_of, winner, turn.at)
   }
 }
+
+// The last turn until `at` in which the user became new or was won back.
+spec fn last_contest(turns: [Turn], at: Moment) -> Turn? {
+  claim if result is some(turn) {
+    turns.has(turn) and turn.stage is :new | :won_back and turn.at <= at
+  }
+
+  last = try turns.last()
+  if last.stage is :new | :won_back and last.at <= at {
+    last
+  } else {
+    last_contest(turns[..turns.size - 1], at)
+  }
+}
+
+proof fn turns_are_in_time_order(turns: [Turn]) {
+  require rules.is_orderly(turns)
+
+  claim every turn in turns { turns[0].at <= turn.at <= turns[turns.size - 1].at }
+
+  if turns.size > 1 { turns_are_in_time_order(turns[..turns.size - 1]) }
+}
+
+proof fn first_turn_is_no_later(history: History, turns: [Turn], use: Moment) {
+  require history.calls_for(turns), history.has_use_at(use), use <= history.as_of
+
+  claim turns.size > 0 and turns[0].at <= use
+
+  prove history.has_due_turns(turns, use)
+
+  turns_are_in_time_order(turns)
+}
+
+proof fn credit_is_from_last_contest(turns: [Turn], at: Moment) {
+  require rules.is_orderly(turns)
+
+  claim credit_at(turns, at) == last_contest(turns, at)?.credit
+  claim every turn in turns {
+    if turn.stage is :new | :won_back and turn.at <= at {
+      last_contest(turns, at) is some(last) and turn.at <= last.at
+    }
+  }
+
+  turns_are_in_time_order(turns)
+  if turns.size > 0 { credit_is_from_last_contest(turns[..turns.size - 1], at) }
+}
+
+spec fn have_same_events(first: History, second: History) -> Bool {
+  identical(first.policy, second.policy)
+    and first.as_of == second.as_of
+    and (every event in first.events { second.events.has(event) })
+    and every event in second.events { first.events.has(event) }
+}
+
+proof fn shuffling_keeps_histories(
+  policy: Policy,
+  log: [Event],
+  shuffled: [Event],
+  as_of: Moment,
+  id: Text,
+) {
+  require is_permutation(log, shuffled)
+
+  claim have_same_events(
+    history_of(policy, log, as_of, id),
+    history_of(policy, shuffled, as_of, id),
+  )
+
+  permutation_has_same_items(log, shuffled)
+  history_is_from_log(policy, log, as_of, id)
+  history_is_from_log(policy, shuffled, as_of, id)
+}
+
+proof fn same_events_give_same_contests(first: History, second: History, at: Moment) {
+  require have_same_events(first, second)
+
+  claim first.is_contest(at) == second.is_contest(at)
+  claim every ad: Ad { first.is_eligible(ad, at) == second.is_eligible(ad, at) }
+  claim every ad in first.ads() { second.ads().has(ad) }
+
+  ads_are_from_events(first)
+  ads_are_from_events(second)
+}
+
+proof fn same_events_give_same_winner(first: History, second: History, turn: Turn, turns: [Turn]) {
+  require have_same_events(first, second), second.calls_for(turns)
+  require first.is_justified(turn), turn.stage is :new | :won_back
+
+  claim any other in turns { other.stage is :new | :won_back and other.at == turn.at }
+  claim every other in turns {
+    if other.stage is :new | :won_back and other.at == turn.at { other.credit == turn.credit }
+  }
+
+  same_events_give_same_contests(first, second, turn.at)
+  same_events_give_same_contests(second, first, turn.at)
+  prove second.has_due_turns(turns, turn.at)
+  unfold first.is_earned(turn.credit, turn.at)
+  prove every credit: Text? {
+    if second.is_earned(credit, turn.at) { credit == turn.credit }
+  } by {
+    unfold second.is_earned(credit, turn.at)
+  }
+}
+
+proof fn same_events_give_same_credit(
+  first: History,
+  second: History,
+  turns: [Turn],
+  others: [Turn],
+  at: Moment,
+) {
+  require have_same_events(first, second), first.calls_for(turns), second.calls_for(others)
+
+  claim credit_at(turns, at) == credit_at(others, at)
+
+  credit_is_from_last_contest(turns, at)
+  credit_is_from_last_contest(others, at)
+  if last_contest(turns, at) is some(turn) {
+    same_events_give_same_winner(first, second, turn, others)
+  }
+
+  if last_contest(others, at) is some(turn) {
+    same_events_give_same_winner(second, first, turn, turns)
+  }
+}

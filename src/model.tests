@@ -6,67 +6,102 @@ import ./credit { Report }
 import ./events { Action, Event, Money, Price }
 import ./journey { Stage, Turn }
 import ./policy { Campaign, Policy, Span }
-import ./samples { day }
 import ./totals { Total }
 
 // The ranges are small, so that ties and the ends of windows come up often.
-type Day = Int where 0 <= it <= 15
-type Days = Int where 0 <= it <= 5
-type Inactivity = Int where 1 <= it <= 4
-type Name = a | b | c
-type Person = ann | bob
-type Kind = view | click | install | session | purchase
+pub type Tick = Int where 0 <= it <= 15
+pub type Ticks = Int where 0 <= it <= 5
+pub type Inactivity = Int where 1 <= it <= 4
+pub type Priority = Int where -1 <= it <= 1
+pub type Name = a | b | c
+pub type Person = ann | bob
+pub type Kind = view | click | install | session | purchase
 
-data Terms { click_days: Days, view_days: Days, is_preferred: Bool }
-data Rules { inactivity: Inactivity, terms: [Terms; 3] }
-data Row { day: Day, person: Person, kind: Kind, campaign: Name, cents: u8 }
+// How long a tick is. The model's own times are all in microseconds.
+pub table Scale  | micros: Int {
+  day            | 86_400_000_000
+  ninety_minutes | 5_400_000_000
+  second         | 1_000_000
+  microsecond    | 1
+}
+
+// When the first tick is: in 1970, just before it, in 2027, or in 9999.
+pub table Era  | micros: Int {
+  epoch        | 0
+  before_epoch | -7
+  present      | 1_799_367_123_456_789
+  far_future   | 253_390_000_000_000_000
+}
+
+pub data Terms { click_ticks: Ticks, view_ticks: Ticks, priority: Priority }
+pub data Rules { inactivity: Inactivity, terms: [Terms; 3], scale: Scale, era: Era }
+pub data Row { at: Int, person: Person, kind: Kind, campaign: Name, cents: u8 }
+data RowOnTick { tick: Tick, person: Person, kind: Kind, campaign: Name, cents: u8 }
+
+pub fn moment(micros: Int) -> Moment { Moment.epoch() + 1us * micros }
+
+pub fn Rules.time_of(self, tick: Int) -> Int { @era.micros + tick * @scale.micros }
+
+fn Rules.period(self) -> Int { @inactivity * @scale.micros }
+
+pub fn Rules.window(self, ad: Row) -> Int {
+  terms = @terms[Int(ad.campaign)]
+  @scale.micros * if ad.kind is :click { terms.click_ticks } else { terms.view_ticks }
+}
+
+fn Rules.place(self, rows: [RowOnTick]) -> List<Row> {
+  rows.map(row => Row {
+    at: @time_of(row.tick),
+    person: row.person,
+    kind: row.kind,
+    campaign: row.campaign,
+    cents: row.cents,
+  })
+}
 
 fn Row.is_ad(self) -> Bool { @kind is :view | :click }
 
-// One person's rows, up to the day of the report.
-data Model { rules: Rules, rows: List<Row>, today: Int }
+// One person's rows, up to the time of the report.
+data Model { rules: Rules, rows: List<Row>, now: Int }
 
-fn Model.uses_on(self, day: Int) -> Int { @rows.count(row => not row.is_ad() and row.day == day) }
+fn Model.uses_at(self, at: Int) -> Int { @rows.count(row => not row.is_ad() and row.at == at) }
 
-fn Model.use_before(self, day: Int) -> Int? {
-  @rows.filter(row => not row.is_ad() and row.day < day).map(row => row.day).max()
+fn Model.use_before(self, at: Int) -> Int? {
+  @rows.filter(row => not row.is_ad() and row.at < at).map(row => row.at).max()
 }
 
-// Whether they're out of the app as the day begins: never in it, or away for the whole period.
-fn Model.is_away(self, day: Int) -> Bool {
-  last = @use_before(day) else return true
-  day - last >= @rules.inactivity
+// Whether they're out of the app just before then: never in it, or away for the whole period.
+fn Model.is_away(self, at: Int) -> Bool {
+  last = @use_before(at) else return true
+  at - last >= @rules.period()
 }
 
-fn Model.arrival(self, day: Int) -> Stage? {
-  if @uses_on(day) == 0 or not @is_away(day) { return none }
-  if @use_before(day) is not none { return :won_back }
-  if @rows.any(row => row.kind is :install and row.day == day) { :new } else { :active }
+fn Model.arrival(self, at: Int) -> Stage? {
+  if @uses_at(at) == 0 or not @is_away(at) { return none }
+  if @use_before(at) is not none { return :won_back }
+  if @rows.any(row => row.kind is :install and row.at == at) { :new } else { :active }
 }
 
-fn Model.is_open(self, ad: Row, day: Int) -> Bool {
-  terms = @rules.terms[Int(ad.campaign)]
-  day < ad.day + if ad.kind is :click { terms.click_days } else { terms.view_days }
+fn Model.is_open(self, ad: Row, at: Int) -> Bool { at < ad.at + @rules.window(ad) }
+
+fn Model.next_use(self, at: Int) -> Int? {
+  @rows.filter(row => not row.is_ad() and row.at >= at).map(row => row.at).min()
 }
 
-fn Model.next_use(self, day: Int) -> Int? {
-  @rows.filter(row => not row.is_ad() and row.day >= day).map(row => row.day).min()
+fn Model.rank(self, ad: Row) -> (Bool, Int, Int, Int) {
+  (ad.kind is :click, @rules.terms[Int(ad.campaign)].priority, ad.at, -Int(ad.campaign))
 }
 
-fn Model.rank(self, ad: Row) -> (Bool, Bool, Int, Int) {
-  (ad.kind is :click, @rules.terms[Int(ad.campaign)].is_preferred, ad.day, -Int(ad.campaign))
-}
-
-fn Model.winner(self, day: Int) -> Row? {
-  if @arrival(day) == :active { return none }
+fn Model.winner(self, at: Int) -> Row? {
+  if @arrival(at) == :active { return none }
   eligible = @rows.filter(
-    ad => ad.is_ad() and @is_away(ad.day) and @next_use(ad.day) == day and @is_open(ad, day)
+    ad => ad.is_ad() and @is_away(ad.at) and @next_use(ad.at) == at and @is_open(ad, at)
   )
   eligible.max_by(ad => @rank(ad))
 }
 
-fn Model.credit_on(self, day: Int) -> Text? {
-  for earlier in reverse 0..=day {
+fn Model.credit_at(self, at: Int) -> Text? {
+  for earlier in reverse @rows.map(row => row.at).filter(earlier => earlier <= at) {
     if @arrival(earlier) is not none { return (try @winner(earlier)).campaign.name }
   }
 
@@ -75,19 +110,21 @@ fn Model.credit_on(self, day: Int) -> Text? {
 
 fn Model.turns(self) -> List<Turn> {
   var turns = List<Turn>()
-  for n in 0..=@today {
-    if @use_before(n) == n - @rules.inactivity {
-      turns.push(Turn { at: day(n), stage: :dormant, credit: @credit_on(n - 1) })
+  var times = (@rows.map(row => row.at) + @rows.map(row => row.at + @rules.period())).sorted()
+  times.dedup()
+  for n in times.filter(at => at <= @now) {
+    if @use_before(n) == n - @rules.period() {
+      turns.push(Turn { at: moment(n), stage: :dormant, credit: @credit_at(n - 1) })
     }
 
-    var other_uses = @uses_on(n)
+    var other_uses = @uses_at(n)
     if @arrival(n) is some(stage) {
-      turns.push(Turn { at: day(n), stage, credit: @credit_on(n) })
+      turns.push(Turn { at: moment(n), stage, credit: @credit_at(n) })
       other_uses -= 1
     }
 
     if other_uses > 0 and turns.last()?.stage != :active {
-      turns.push(Turn { at: day(n), stage: :active, credit: @credit_on(n) })
+      turns.push(Turn { at: moment(n), stage: :active, credit: @credit_at(n) })
     }
   }
 
@@ -96,18 +133,18 @@ fn Model.turns(self) -> List<Turn> {
 
 // `is_repeat` says that an equal ad came earlier.
 fn Model.verdict(self, ad: Row, is_repeat: Bool) -> Verdict {
-  if not @is_away(ad.day) { return :user_was_active }
-  n = @next_use(ad.day) else return if @is_open(ad, @today) { :pending } else { :expired }
+  if not @is_away(ad.at) { return :user_was_active }
+  n = @next_use(ad.at) else return if @is_open(ad, @now) { :pending } else { :expired }
   if @arrival(n) == :active { return :already_installed }
-  if not @is_open(ad, n) { return :outside_window(day(n)) }
+  if not @is_open(ad, n) { return :outside_window(moment(n)) }
   winner = @winner(n) else panic("this ad is eligible")
   (own, best) = (@rank(ad), @rank(winner))
   name = winner.campaign.name
-  if own.0 != best.0 { return :beaten(day(n), :view_against_click, name) }
-  if own.1 != best.1 { return :beaten(day(n), :lower_priority, name) }
-  if own.2 != best.2 { return :beaten(day(n), :less_recent, name) }
-  if own.3 != best.3 { return :beaten(day(n), :later_name, name) }
-  if is_repeat { :beaten(day(n), :duplicate, name) } else { :won(day(n)) }
+  if own.0 != best.0 { return :beaten(moment(n), :view_against_click, name) }
+  if own.1 != best.1 { return :beaten(moment(n), :lower_priority, name) }
+  if own.2 != best.2 { return :beaten(moment(n), :less_recent, name) }
+  if own.3 != best.3 { return :beaten(moment(n), :later_name, name) }
+  if is_repeat { :beaten(moment(n), :duplicate, name) } else { :won(moment(n)) }
 }
 
 fn Model.verdicts(self) -> List<(Text, Verdict)> {
@@ -119,7 +156,20 @@ fn Model.verdicts(self) -> List<(Text, Verdict)> {
 }
 
 fn Model.purchases(self) -> List<(Int, Text?)> {
-  @rows.filter(row => row.kind is :purchase).map(row => (Int(row.cents), @credit_on(row.day)))
+  @rows.filter(row => row.kind is :purchase).map(row => (Int(row.cents), @credit_at(row.at)))
+}
+
+fn Model.dormant_from(self) -> Int? { (try @use_before(@now + 1)) + @rules.period() }
+
+// The ad that would win if the user installed the app now.
+fn Model.front_runner(self) -> Row? {
+  if @uses_at(@now) > 0 { return none }
+  install = Row { ..@rows[0], at: @now, kind: :install }
+  Model { ..self, rows: @rows + [install] }.winner(@now)
+}
+
+fn Model.reinstalls(self) -> Int {
+  @rows.count(row => row.kind is :install) - @turns().count(turn => turn.stage is :new)
 }
 
 fn expected_total(models: [Model], credit: Text?) -> Total {
@@ -136,19 +186,18 @@ fn expected_total(models: [Model], credit: Text?) -> Total {
   }
 }
 
-fn days(n: Int) -> Span { Span { length: 24h * n } }
+fn Rules.span(self, ticks: Int) -> Span { Span { length: 1us * (ticks * @scale.micros) } }
 
-fn replay_rows(rules: Rules, rows: [Row], today: Int) -> Report {
+fn replay_rows(rules: Rules, rows: [Row], now: Int) -> Report {
   campaigns = Map.of(Name.all, name => {
     terms = rules.terms[Int(name)]
-    priority = if terms.is_preferred { 1 } else { -1 }
     (
       Text(name.name),
       Campaign {
         network: "n",
-        click_window: days(terms.click_days),
-        view_window: days(terms.view_days),
-        priority,
+        click_window: rules.span(terms.click_ticks),
+        view_window: rules.span(terms.view_ticks),
+        priority: terms.priority,
       },
     )
   })
@@ -162,26 +211,43 @@ fn replay_rows(rules: Rules, rows: [Row], today: Int) -> Report {
       :purchase => :purchase(Money.units(row.cents))
     }
 
-    Event { at: day(row.day), user: row.person.name, action }
+    Event { at: moment(row.at), user: row.person.name, action }
   })
 
-  credit.replay(Policy { inactivity: days(rules.inactivity), campaigns }, log, day(today))
+  credit.replay(Policy { inactivity: rules.span(rules.inactivity), campaigns }, log, moment(now))
 }
 
-fn expect_agreement(rules: Rules, rows: [Row], today: Int) {
-  report = replay_rows(rules, rows, today)
-  past = rows.filter(row => row.day <= today).sorted_by(row => row.day)
-  people = Person.all.filter(person => past.any(row => row.person == person))
-  models =
-    people.map(person => Model { rules, rows: past.filter(row => row.person == person), today })
-  expect report.users.map(user => user.id) == people.map(person => Text(person.name))
+// Has a model for each person with an event by `now`.
+fn models_of(rules: Rules, rows: [Row], now: Int) -> List<Model> {
+  past = rows.filter(row => row.at <= now).sorted_by(row => row.at)
+  Person.all
+    .map(person => Model { rules, rows: past.filter(row => row.person == person), now })
+    .filter(model => not model.rows.is_empty())
+}
+
+fn Model.id(self) -> Text { @rows[0].person.name }
+
+fn expect_agreement(rules: Rules, rows: [Row], now: Int) {
+  report = replay_rows(rules, rows, now)
+  models = models_of(rules, rows, now)
+  expect report.users.map(user => user.id) == models.map(model => model.id())
   for i, model in models {
     actual = report.users[i].journey
     expect actual.turns == model.turns()
     expect actual.rulings().map(ruling => (ruling.ad.campaign, ruling.verdict)) == model.verdicts()
     expect actual.purchases.map(purchase => (purchase.amount.units, purchase.credit))
       == model.purchases()
-    expect actual.dormant_from() == model.use_before(today + 1).map(n => day(n + rules.inactivity))
+    expect actual.dormant_from() == model.dormant_from().map(moment)
+    expect actual.reinstalls == model.reinstalls()
+    expect actual.front_runner().map(ad => (ad.campaign, ad.kind.name, ad.at, ad.window_end()))
+      == model.front_runner().map(
+        ad => (
+          Text(ad.campaign.name),
+          ad.kind.name,
+          moment(ad.at),
+          moment(ad.at + rules.window(ad)),
+        )
+      )
   }
 
   for name in Name.all {
@@ -190,31 +256,51 @@ fn expect_agreement(rules: Rules, rows: [Row], today: Int) {
 
   expect report.totals.of(none) == expected_total(models, none)
   expect report.totals.overall.revenue.units
-    == past.filter(row => row.kind is :purchase).sum(row => Int(row.cents))
+    == rows.filter(row => row.kind is :purchase and row.at <= now).sum(row => Int(row.cents))
 }
 
-test "the library agrees with the model" (rules: Rules, rows: List<Row>, today: Day) {
-  expect_agreement(rules, rows, today)
+test "the library agrees with the model" (rules: Rules, rows: List<RowOnTick>, now: Tick) {
+  expect_agreement(rules, rules.place(rows), rules.time_of(now))
 }
 
-// Generated days lean toward the ends of their range, which leaves few lapses and close contests.
-test "it agrees on evenly spread events that are mostly ads" (rules: Rules, seed: u32) {
-  var rng = random.new(seed)
-  rows = List.filled_by(40, _ => Row {
-    day: rng.below(16),
+// Generated ticks lean toward the ends of their range, which leaves few lapses and close contests.
+fn even_rows(rules: Rules, count: Size, edit rng: random.Rng) -> List<Row> {
+  List.filled_by(count, _ => Row {
+    at: rules.time_of(rng.below(16)),
     person: Person.all[rng.below(2)],
     kind: Kind.all[rng.below(if rng.below(2) == 0 { 2 } else { 5 })],
     campaign: Name.all[rng.below(3)],
     cents: u8(rng.below(256)),
   })
-
-  expect_agreement(rules, rows, 15)
 }
 
-test "shuffling the events changes no credit" (rules: Rules, rows: List<Row>, seed: u32) {
-  var shuffled = copy rows, rng = random.new(seed)
+test "it agrees on evenly spread events that are mostly ads" (rules: Rules, seed: u32) {
+  var rng = random.new(seed)
+  expect_agreement(rules, even_rows(rules, 40, edit rng), rules.time_of(15))
+}
+
+// Each is on a tick, a microsecond to one side of it, or anywhere before the next.
+fn ragged_rows(rules: Rules, seed: u32) -> List<Row> {
+  var rng = random.new(seed)
+  count = 1 + rng.below(30)
+  even_rows(rules, count, edit rng).map(row => {
+    shifts = [0, -1, 1, rng.below(rules.scale.micros)]
+    Row { ..row, at: row.at + shifts[rng.below(4)] }
+  })
+}
+
+test "it agrees on events and reports that are between ticks" (rules: Rules, seed: u32, now: Tick) {
+  rows = ragged_rows(rules, seed)
+  for shift in -1..=1 { expect_agreement(rules, rows, rules.time_of(now) + shift) }
+
+  expect_agreement(rules, rows, rules.time_of(16))
+}
+
+test "shuffling the events changes no credit" (rules: Rules, rows: List<RowOnTick>, seed: u32) {
+  var shuffled = rules.place(rows), rng = random.new(seed)
   rng.shuffle(edit shuffled)
-  (first, second) = (replay_rows(rules, rows, 15), replay_rows(rules, shuffled, 15))
+  first = replay_rows(rules, rules.place(rows), rules.time_of(15))
+  second = replay_rows(rules, shuffled, rules.time_of(15))
   expect first.totals == second.totals
   expect first.users.map(user => user.journey.turns) == second.users.map(user => user.journey.turns)
 }

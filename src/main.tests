@@ -1,5 +1,8 @@
 // These tests run the real main on a simulated machine.
+import csv
 import server/scenarios { CommandResult, run_command, start_command, write_file }
+import ./model { Rules, Tick }
+import ./model_reports { ReportName, expected_rows }
 
 const example_policy: Str = embed "../example/policy.json"
 const example_events: Str = embed "../example/events.csv"
@@ -134,6 +137,60 @@ test "totals in CSV have no total row" with scenarios {
       "(none)","","1","0","1","0","1","2.50"
       """,
   )
+}
+
+// Columns are at least two spaces apart. An empty cell can't be seen, so it's left out.
+fn table_cells(line: Str) -> List<Text> {
+  line.split_text("  ").map(cell => Text(cell.trim())).filter(cell => not cell.is_empty())
+}
+
+test "every report prints what the model says" (drawn: Rules, seed: u32, early: Tick)
+    with scenarios {
+  // A policy file can't give a length of less than a second.
+  rules = if drawn.scale is :microsecond { Rules { ..drawn, scale: :second } } else { drawn }
+  rows = model.ragged_rows(rules, seed)
+  last = rows.map(row => row.at).max() else panic("there's always a row")
+  now = if early == 0 { last } else { rules.time_of(20 - early) }
+  as_of = model_reports.time_text(model.moment(now))
+  options = if early == 0 { "policy events" } else { "policy events --at {as_of}" }
+  models = model.models_of(rules, rows, now)
+  with_example(() => {
+    write_file("policy", model_reports.policy_file(rules))
+    write_file("events", model_reports.events_file(rows))
+    for report in ReportName.all {
+      sheet = run_command("{report.name} {options} --csv")
+      expect sheet.exit_code == 0
+      expect csv.rows(sheet.stdout, ',')[1..] == expected_rows(report, models, is_table: false)
+
+      lines = run_command("{report.name} {options}").stdout.lines().map(table_cells)
+      expect lines[0] == ["As of {as_of}"] and lines[2] == csv.rows(sheet.stdout, ',')[0]
+      expect lines[3..] == expected_rows(report, models, is_table: true)
+        .map(row => row.filter(cell => not cell.is_empty()))
+    }
+  })
+}
+
+test "a window and a period can outlast the calendar" with scenarios {
+  with_example(() => {
+    write_file("policy", example_policy.replace("30d", "13000000d").replace("7d", "13000000d"))
+    write_file(
+      "events",
+      header + """
+        0000-01-01,ann,click,spring-feed,
+        9999-12-31T23:59:59.999999Z,ann,install,,
+        0000-01-01,bob,install,,
+        9999-12-31,cho,click,spring-feed,
+        """,
+    )
+    expect run_command("users policy events").stdout
+        .lines()[3..]
+        .map(line => table_cells(line).join("|"))
+      == [
+        "ann|new|spring-feed|on return, if away until after the year 9999",
+        "bob|new|(none)|on return, if away until after the year 9999",
+        "cho|not installed|(none)|on install|spring-feed until after the year 9999",
+      ]
+  })
 }
 
 test "bad input exits with 1, and prints no report" with scenarios {

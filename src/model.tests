@@ -59,10 +59,10 @@ fn Rules.place(self, rows: [RowOnTick]) -> List<Row> {
   })
 }
 
-fn Row.is_ad(self) -> Bool { @kind is :view | :click }
+pub fn Row.is_ad(self) -> Bool { @kind is :view | :click }
 
 // One person's rows, up to the time of the report.
-data Model { rules: Rules, rows: List<Row>, now: Int }
+pub data Model { rules: Rules, rows: List<Row>, now: Int }
 
 fn Model.uses_at(self, at: Int) -> Int { @rows.count(row => not row.is_ad() and row.at == at) }
 
@@ -100,7 +100,7 @@ fn Model.winner(self, at: Int) -> Row? {
   eligible.max_by(ad => @rank(ad))
 }
 
-fn Model.credit_at(self, at: Int) -> Text? {
+pub fn Model.credit_at(self, at: Int) -> Text? {
   for earlier in reverse @rows.map(row => row.at).filter(earlier => earlier <= at) {
     if @arrival(earlier) is not none { return (try @winner(earlier)).campaign.name }
   }
@@ -108,7 +108,7 @@ fn Model.credit_at(self, at: Int) -> Text? {
   none
 }
 
-fn Model.turns(self) -> List<Turn> {
+pub fn Model.turns(self) -> List<Turn> {
   var turns = List<Turn>()
   var times = (@rows.map(row => row.at) + @rows.map(row => row.at + @rules.period())).sorted()
   times.dedup()
@@ -147,7 +147,7 @@ fn Model.verdict(self, ad: Row, is_repeat: Bool) -> Verdict {
   if is_repeat { :beaten(moment(n), :duplicate, name) } else { :won(moment(n)) }
 }
 
-fn Model.verdicts(self) -> List<(Text, Verdict)> {
+pub fn Model.verdicts(self) -> List<(Text, Verdict)> {
   ads = @rows.filter(row => row.is_ad())
   List.filled_by(ads.size, i => {
     is_repeat = ads[..i].any(earlier => @rank(earlier) == @rank(ads[i]))
@@ -159,10 +159,10 @@ fn Model.purchases(self) -> List<(Int, Text?)> {
   @rows.filter(row => row.kind is :purchase).map(row => (Int(row.cents), @credit_at(row.at)))
 }
 
-fn Model.dormant_from(self) -> Int? { (try @use_before(@now + 1)) + @rules.period() }
+pub fn Model.dormant_from(self) -> Int? { (try @use_before(@now + 1)) + @rules.period() }
 
 // The ad that would win if the user installed the app now.
-fn Model.front_runner(self) -> Row? {
+pub fn Model.front_runner(self) -> Row? {
   if @uses_at(@now) > 0 { return none }
   install = Row { ..@rows[0], at: @now, kind: :install }
   Model { ..self, rows: @rows + [install] }.winner(@now)
@@ -172,7 +172,7 @@ fn Model.reinstalls(self) -> Int {
   @rows.count(row => row.kind is :install) - @turns().count(turn => turn.stage is :new)
 }
 
-fn expected_total(models: [Model], credit: Text?) -> Total {
+pub fn expected_total(models: [Model], credit: Text?) -> Total {
   turns = models.flat_map(model => model.turns()).filter(turn => turn.credit == credit)
   purchases = models.flat_map(model => model.purchases()).filter(purchase => purchase.1 == credit)
   verdicts = models.flat_map(model => model.verdicts()).filter(verdict => credit == verdict.0)
@@ -218,14 +218,14 @@ fn replay_rows(rules: Rules, rows: [Row], now: Int) -> Report {
 }
 
 // Has a model for each person with an event by `now`.
-fn models_of(rules: Rules, rows: [Row], now: Int) -> List<Model> {
+pub fn models_of(rules: Rules, rows: [Row], now: Int) -> List<Model> {
   past = rows.filter(row => row.at <= now).sorted_by(row => row.at)
   Person.all
     .map(person => Model { rules, rows: past.filter(row => row.person == person), now })
     .filter(model => not model.rows.is_empty())
 }
 
-fn Model.id(self) -> Text { @rows[0].person.name }
+pub fn Model.id(self) -> Text { @rows[0].person.name }
 
 fn expect_agreement(rules: Rules, rows: [Row], now: Int) {
   report = replay_rows(rules, rows, now)
@@ -280,7 +280,7 @@ test "it agrees on evenly spread events that are mostly ads" (rules: Rules, seed
 }
 
 // Each is on a tick, a microsecond to one side of it, or anywhere before the next.
-fn ragged_rows(rules: Rules, seed: u32) -> List<Row> {
+pub fn ragged_rows(rules: Rules, seed: u32) -> List<Row> {
   var rng = random.new(seed)
   count = 1 + rng.below(30)
   even_rows(rules, count, edit rng).map(row => {

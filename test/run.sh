@@ -19,3 +19,11 @@ code=0
 "$PROGRAM" totals policy.json missing.csv 2> err || code=$?
 test "$code" = 2
 grep -q 'no such file or folder' err
+
+# A report that can't be written in full mustn't look like a success.
+if [ -w /dev/full ]; then
+  code=0
+  "$PROGRAM" totals policy.json events.csv > /dev/full 2> err || code=$?
+  test "$code" = 3
+  grep -q 'the output is incomplete' err
+fi

@@ -97,9 +97,12 @@ pub fn follow(policy: Policy, log: [Event], now: Moment) -> Journey {
     invariant every each in ordered[..done] { not rules.is_unlisted(policy, each) }
     invariant journey.has_replayed(history, ordered[..done])
 
+    spec before = journey
     proof next_event_is_reached(journey, history, ordered, done)
     journey.pass_time(event.at, history)
     journey.apply(policy, event, history)
+    proof next_event_is_replayed(before, journey, history, ordered[..done], event)
+    prove identical(ordered[..done] + [event], ordered[..done + 1])
   }
 
   proof end_is_reached(journey, history, ordered)
@@ -114,6 +117,7 @@ pub fn follow(policy: Policy, log: [Event], now: Moment) -> Journey {
 fn Journey.pass_time(edit self, now: Moment, history: ProofOnly<History>) {
   proved require @has_reached(history, now)
   claim @is_current(history, now)
+  claim if @last_use is some(last) { turn_at(@turns, last) == turn_at(old @turns, last) }
 
   last_use = @last_use else return
   if @stage() != :dormant and now - last_use >= @inactivity {
@@ -123,16 +127,12 @@ fn Journey.pass_time(edit self, now: Moment, history: ProofOnly<History>) {
 }
 
 fn Journey.apply(edit self, policy: Policy, event: Event, history: ProofOnly<History>) {
-  proved require identical(policy, history.policy), history.events.has(event)
-  proved require @is_current(history, event.at)
-  proved require if ad_of(policy, event) is some(ad) { @is_ready_for_ad(history, ad) }
-  proved require if event.is_use() { @is_ready_for_use(history, event.at) }
-  proved require if event.action is :session | :purchase(_) {
-    not @awaits_install(history, event.at)
-  }
+  proved require identical(policy, history.policy)
+  proved require @is_current(history, event.at), @is_ready_for(history, event)
 
   claim @agrees_with(history)
   claim fails == rules.is_unlisted(policy, event)
+  claim if succeeds { @is_a_step_from(old self, policy, event) }
   claim @cents() == (old self).cents() + event.cents()
   claim rules.sales_of(@purchases) == rules.sales_of(old @purchases) + rules.sales_in([event])
   claim @ads() == (old self).ads() + if ad_of(policy, event) is some(ad) { [ad] } else { [] }

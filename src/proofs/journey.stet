@@ -87,8 +87,22 @@ spec fn Journey.awaits_install(self, history: History, at: Moment) -> Bool {
   @last_use is none and history.has_install_at(at)
 }
 
+spec fn Journey.is_ready_for(self, history: History, event: Event) -> Bool {
+  history.events.has(event) and match event.action {
+    :view(_) | :click(_) => if ad_of(history.policy, event) is some(ad) {
+      @is_ready_for_ad(history, ad)
+    } else {
+      true
+    }
+    :install => @is_ready_for_use(history, event.at)
+    :session | :purchase(_) =>
+      @is_ready_for_use(history, event.at) and not @awaits_install(history, event.at)
+  }
+}
+
 // How the state reflects the events that have been replayed so far.
 spec fn Journey.has_replayed(self, history: History, done: [Event]) -> Bool {
+  opaque
   (every event in done {
     if event.is_use() { @last_use is some(last) and event.at <= last }
   })
@@ -110,16 +124,52 @@ proof fn next_event_is_reached(journey: Journey, history: History, ordered: [Eve
   require journey.agrees_with(history), journey.has_replayed(history, ordered[..done])
 
   spec next = ordered[done]
-  claim history.events.has(next) and journey.has_reached(history, next.at)
-  claim if ad_of(history.policy, next) is some(ad) { journey.is_ready_for_ad(history, ad) }
-  claim if next.is_use() { journey.is_ready_for_use(history, next.at) }
-  claim if next.action is :session | :purchase(_) { not journey.awaits_install(history, next.at) }
+  claim journey.has_reached(history, next.at) and journey.is_ready_for(history, next)
   claim if journey.last_use != next.at { uses_at(ordered[..done], next.at) == 0 }
   claim every event in ordered[..done] { event.at <= next.at }
 
+  unfold journey.has_replayed(history, ordered[..done])
   earlier_events_are_done(history, ordered, done)
   uses_are_counted(history, ordered, done, next.at)
   if journey.last_use is some(last) { uses_are_counted(history, ordered, done, last) }
+}
+
+// How the state differs once time has passed until an event, and it's been applied.
+spec fn Journey.is_a_step_from(self, before: Journey, policy: Policy, event: Event) -> Bool {
+  if ad_of(policy, event) is some(ad) {
+    @last_use == before.last_use
+      and @waiting == (if @is_away_at(ad.at) { before.waiting + [ad] } else { before.waiting })
+      and (@stage() != :dormant or @is_away_at(ad.at))
+      and if @last_use is some(last) {
+        is_active_at(@turns, last) == is_active_at(before.turns, last)
+      } else {
+        true
+      }
+  } else {
+    event.is_use()
+      and @last_use == event.at
+      and @waiting.is_empty()
+      and @stage() != :dormant
+      and (before.last_use != event.at or is_active_at(@turns, event.at))
+  }
+}
+
+proof fn next_event_is_replayed(
+  before: Journey,
+  journey: Journey,
+  history: History,
+  done: [Event],
+  next: Event,
+) {
+  require before.has_replayed(history, done), journey.is_a_step_from(before, history.policy, next)
+  require journey.inactivity == before.inactivity, journey.inactivity > 0s
+  require every event in done { event.at <= next.at }
+  require before.last_use == next.at or uses_at(done, next.at) == 0
+
+  claim journey.has_replayed(history, done + [next])
+
+  unfold before.has_replayed(history, done)
+  unfold journey.has_replayed(history, done + [next])
 }
 
 proof fn end_is_reached(journey: Journey, history: History, ordered: [Event]) {
@@ -130,6 +180,7 @@ proof fn end_is_reached(journey: Journey, history: History, ordered: [Event]) {
   claim journey.has_reached(history, history.as_of) and journey.has_every_use(history)
   claim journey.has_ads_until(history, history.as_of)
 
+  unfold journey.has_replayed(history, ordered)
   unfold history.ads()
   unfold is_replay_order(history, ordered)
   permutation_has_same_items(ordered, history.events)

@@ -120,7 +120,6 @@ pub proof fn no_active_user_is_won_back(
     }
   }
 
-  history_is_from_log(policy, log, as_of, user.id)
   if use.at <= as_of {
     first_turn_is_no_later(history_of(policy, log, as_of, user.id), turns, use.at)
   }

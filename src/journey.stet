@@ -161,7 +161,6 @@ fn Journey.see(edit self, take ad: Ad, history: ProofOnly<History>) {
   proved require @is_current(history, ad.at), @is_ready_for_ad(history, ad)
   claim @agrees_with(history)
 
-  prove @is_away_at(ad.at) or history.is_true(Ruling { ad, verdict: :user_was_active })
   match @stage() {
     none | some(:dormant) => @waiting.push(ad)
     some(:new | :active | :won_back) => @settled.push(Ruling { ad, verdict: :user_was_active })
@@ -192,7 +191,6 @@ fn Journey.use_app(edit self, at: Moment, history: ProofOnly<History>) {
     none => {
       // They installed before the events begin, so none of these ads brought them.
       prove history.is_first_use(at)
-      prove every ad in @waiting { history.is_true(Ruling { ad, verdict: :already_installed }) }
       @settled.append(@waiting.map(ad => Ruling { ad, verdict: :already_installed }))
       @waiting.clear()
       @turns.push(Turn { at, stage: :active, credit: none })

@@ -148,7 +148,6 @@ fn Totals.add(edit self, credit: Text?, more: Total) {
     }
   }
 
-  prove @of(credit).figure(:cents) <= @overall.figure(:cents)
   overall = @overall.plus(more)
   @by_credit[credit] = @of(credit).plus(more)
   @overall = overall

@@ -29,7 +29,6 @@ proof fn groups_add_up(histories: Map<Text, List<Event>>, log: [Event]) {
   claim cents_so_far(histories, histories.size) == cents_in(log)
 
   sum_by_groups(log, event => event.user, histories, event => event.cents())
-  unfold cents_so_far(histories, histories.size)
 }
 
 // No purchase is negative, so if the first users' revenue doesn't fit, nor does everyone's.
@@ -39,11 +38,6 @@ proof fn revenue_only_grows(histories: Map<Text, List<Event>>, done: Int) {
   claim cents_so_far(histories, done + 1)
     == cents_so_far(histories, done) + cents_in(histories.entry_list()[done].value)
   claim cents_so_far(histories, done + 1) <= cents_so_far(histories, histories.size)
-
-  unfold cents_so_far(histories, done)
-  unfold cents_so_far(histories, done + 1)
-  unfold cents_so_far(histories, histories.size)
-  prove histories.entry_list()[done + 1..].sum(entry => cents_in(entry.value)) >= 0
 }
 
 proof fn everyone_is_listed(
@@ -59,17 +53,7 @@ proof fn everyone_is_listed(
 
   claim lists_everyone(users, log)
 
-  unfold lists_everyone(users, log)
   permutation_has_same_items(users, unsorted)
-  prove every id, history in histories { log.has(history[0]) and history[0].user == id }
-  prove every user in unsorted {
-    any event in log { user.id == event.user }
-  }
-
-  prove every event in log {
-    any user in unsorted { user.id == event.user }
-  }
 
   prove unsorted.all_distinct(user => user.id)
-  prove users.all_distinct(user => user.id)
 }

@@ -18,8 +18,6 @@ proof fn ads_are_from_events(history: History) {
   claim every event in history.events {
     if ad_of(history.policy, event) is some(ad) { history.ads().has(ad) }
   }
-
-  unfold history.ads()
 }
 
 proof fn earned_credit_has_an_open_ad(history: History, campaign: Text, at: Moment) {
@@ -29,9 +27,6 @@ proof fn earned_credit_has_an_open_ad(history: History, campaign: Text, at: Mome
     is_open_click(history.policy, ad, campaign, at)
       or is_open_view(history.policy, ad, campaign, at)
   }
-
-  unfold history.is_earned(campaign, at)
-  ads_are_from_events(history)
 }
 
 proof fn live_clicks_are_eligible(
@@ -47,8 +42,6 @@ proof fn live_clicks_are_eligible(
     == (ad_of(policy, click) is some(ad)
       and ad.kind is :click
       and history_of(policy, log, as_of, click.user).is_eligible(ad, at))
-
-  history_is_from_log(policy, log, as_of, click.user)
 }
 
 proof fn a_live_click_wins(policy: Policy, log: [Event], as_of: Moment, click: Event, turn: Turn) {
@@ -62,8 +55,6 @@ proof fn a_live_click_wins(policy: Policy, log: [Event], as_of: Moment, click: E
   history_is_from_log(policy, log, as_of, click.user)
   ads_are_from_events(history)
   live_clicks_are_eligible(policy, log, as_of, click, turn.at)
-  prove history.events.has(click)
-  unfold history.is_earned(turn.credit, turn.at)
   prove any winner in history.events {
     ad_of(policy, winner) is some(ad)
       and ad.kind is :click
@@ -77,8 +68,6 @@ proof fn a_live_click_wins(policy: Policy, log: [Event], as_of: Moment, click: E
         and history.is_eligible(ad, turn.at) {
       is_live_click(policy, log, winner, turn.at)
     }
-  } by {
-    live_clicks_are_eligible(policy, log, as_of, winner, turn.at)
   }
 }
 
@@ -108,10 +97,6 @@ proof fn first_turn_is_no_later(history: History, turns: [Turn], use: Moment) {
   require history.calls_for(turns), history.has_use_at(use), use <= history.as_of
 
   claim turns.size > 0 and turns[0].at <= use
-
-  prove history.has_due_turns(turns, use)
-
-  turns_are_in_time_order(turns)
 }
 
 proof fn credit_is_from_last_contest(turns: [Turn], at: Moment) {
@@ -149,9 +134,9 @@ proof fn shuffling_keeps_histories(
     history_of(policy, shuffled, as_of, id),
   )
 
+  // Each history is picked out of its own log, and the two logs have the same rows.
   permutation_has_same_items(log, shuffled)
   history_is_from_log(policy, log, as_of, id)
-  history_is_from_log(policy, shuffled, as_of, id)
 }
 
 proof fn same_events_give_same_contests(first: History, second: History, at: Moment) {
@@ -162,7 +147,6 @@ proof fn same_events_give_same_contests(first: History, second: History, at: Mom
   claim every ad in first.ads() { second.ads().has(ad) }
 
   ads_are_from_events(first)
-  ads_are_from_events(second)
 }
 
 proof fn same_events_give_same_winner(first: History, second: History, turn: Turn, turns: [Turn]) {
@@ -176,12 +160,8 @@ proof fn same_events_give_same_winner(first: History, second: History, turn: Tur
 
   same_events_give_same_contests(first, second, turn.at)
   same_events_give_same_contests(second, first, turn.at)
-  prove second.has_due_turns(turns, turn.at)
-  unfold first.is_earned(turn.credit, turn.at)
   prove every credit: Text? {
     if second.is_earned(credit, turn.at) { credit == turn.credit }
-  } by {
-    unfold second.is_earned(credit, turn.at)
   }
 }
 

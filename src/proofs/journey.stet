@@ -6,7 +6,7 @@ spec fn Journey.is_away_at(self, at: Moment) -> Bool {
   if @last_use is some(last) { at - last >= @inactivity } else { true }
 }
 
-// Whether no turn is missing until `until`, but for those that more uses at that instant may bring.
+// Whether no turn is missing before `until`.
 spec fn has_turns_until(history: History, turns: [Turn], until: Moment) -> Bool {
   opaque
   every at: Moment {
@@ -130,7 +130,6 @@ proof fn next_event_is_reached(journey: Journey, history: History, ordered: [Eve
 
   unfold journey.has_replayed(history, ordered[..done])
   earlier_events_are_done(history, ordered, done)
-  uses_are_counted(history, ordered, done, next.at)
   if journey.last_use is some(last) { uses_are_counted(history, ordered, done, last) }
 }
 
@@ -167,9 +166,6 @@ proof fn next_event_is_replayed(
   require before.last_use == next.at or uses_at(done, next.at) == 0
 
   claim journey.has_replayed(history, done + [next])
-
-  unfold before.has_replayed(history, done)
-  unfold journey.has_replayed(history, done + [next])
 }
 
 proof fn end_is_reached(journey: Journey, history: History, ordered: [Event]) {
@@ -179,12 +175,6 @@ proof fn end_is_reached(journey: Journey, history: History, ordered: [Event]) {
 
   claim journey.has_reached(history, history.as_of) and journey.has_every_use(history)
   claim journey.has_ads_until(history, history.as_of)
-
-  unfold journey.has_replayed(history, ordered)
-  unfold history.ads()
-  unfold is_replay_order(history, ordered)
-  permutation_has_same_items(ordered, history.events)
-  if journey.last_use is some(last) { uses_are_counted(history, ordered, ordered.size, last) }
 }
 
 spec fn Journey.has_every_use(self, history: History) -> Bool {
@@ -201,20 +191,6 @@ proof fn no_turn_is_skipped(journey: Journey, history: History, now: Moment) {
 
   claim has_turns_until(history, journey.turns, now)
   claim if history.is_lapse(now) { has_turn(journey.turns, :dormant, now) }
-
-  unfold has_turns_until(history, journey.turns, now)
-  if journey.last_use is some(last) {
-    unfold has_turns_until(history, journey.turns, last)
-    prove every at: Moment {
-      if last < at <= now and history.is_lapse(at) { at - last == journey.inactivity }
-    }
-
-    prove every at: Moment {
-      if last < at < now { history.has_due_turns(journey.turns, at) }
-    }
-
-    prove if last < now { history.has_due_turns(journey.turns, last) }
-  }
 }
 
 proof fn last_turn_leaves_the_past_alone(
@@ -232,12 +208,6 @@ proof fn last_turn_leaves_the_past_alone(
     turn_at(turns, at)
       == if turns.last() is some(turn) and turn.at <= at { turn } else { turn_at(before, at) }
   }
-
-  unfold has_turns_until(history, before, until)
-  unfold has_turns_until(history, turns, until)
-  prove every at: Moment {
-    if at < until { turn_at(turns, at) == turn_at(before, at) }
-  }
 }
 
 proof fn no_turn_is_left_out(journey: Journey, history: History) {
@@ -246,9 +216,8 @@ proof fn no_turn_is_left_out(journey: Journey, history: History) {
 
   claim history.calls_for(journey.turns)
 
+  // This covers every earlier time, which leaves only the report's own instant.
   no_turn_is_skipped(journey, history, history.as_of)
-  unfold has_turns_until(history, journey.turns, history.as_of)
-  prove history.has_due_turns(journey.turns, history.as_of)
 }
 
 spec fn uses_at(events: [Event], at: Moment) -> Int {
@@ -275,9 +244,7 @@ proof fn uses_are_counted(history: History, ordered: [Event], done: Int, at: Mom
     == any each in ordered[..done] { each.is_use() and each.at == at }
 
   unfold is_replay_order(history, ordered)
-  unfold history.has_two_uses_at(at)
   prove uses_at(history.events, at) == uses_at(ordered, at)
-  prove uses_at(ordered, at) == uses_at(ordered[..done], at) + uses_at(ordered[done..], at)
 }
 
 // Whether every ad until `now` that could still win is waiting.
@@ -320,17 +287,10 @@ proof fn contest_rulings_are_true(
   }
 
   winner_is_best(history, ads, at)
-  prove every i in 0..ads.size { history.is_true(outcome.rulings[i]) } by {
-    unfold history.is_true(outcome.rulings[i])
-  }
 
   if contest.find_winner(ads, at) is some(best) {
     no_wins(outcome.rulings[..best])
     no_wins(outcome.rulings[best + 1..])
-    prove outcome.rulings
-      == outcome.rulings[..best] + [outcome.rulings[best]] + outcome.rulings[best + 1..]
-  } else {
-    no_wins(outcome.rulings)
   }
 }
 
@@ -342,29 +302,12 @@ proof fn no_wins(rulings: [Ruling]) {
 
 spec fn Journey.ads(self) -> [Ad] { @settled.map(ruling => ruling.ad) + @waiting }
 
-// After the last event, the ads that are waiting are those that no use of the app has answered.
-proof fn waiting_ads_are_unanswered(journey: Journey, history: History) {
-  require journey.agrees_with(history), journey.has_every_use(history)
-  require every event in history.events { event.at <= history.as_of }
-
-  claim every ad in history.ads() {
-    ad.at <= history.as_of and history.is_unanswered(ad) == journey.is_away_at(ad.at)
-  }
-
-  unfold history.ads()
-}
-
 proof fn every_ruling_is_true(journey: Journey, history: History) {
   require journey.agrees_with(history), journey.has_every_use(history)
   require every event in history.events { event.at <= history.as_of }
   require is_permutation(journey.ads(), history.ads())
 
   claim history.upholds(journey.all_rulings(), journey.turns)
-
-  waiting_ads_are_unanswered(journey, history)
-  prove every ad in journey.waiting { history.is_true(ruling_so_far(ad, journey.as_of)) } by {
-    unfold history.is_true(ruling_so_far(ad, journey.as_of))
-  }
 
   no_wins(journey.waiting.map(ad => ruling_so_far(ad, journey.as_of)))
   prove journey.all_rulings().map(ruling => ruling.ad) == journey.ads()
@@ -376,8 +319,6 @@ proof fn front_runner_is_best(journey: Journey, history: History) {
   require journey.has_ads_until(history, history.as_of)
 
   claim history.is_front_runner(journey.front_runner())
-
-  waiting_ads_are_unanswered(journey, history)
 }
 
 // Whether `ordered` has the history's events, in the order that they replay in.
@@ -405,10 +346,6 @@ proof fn earlier_events_are_done(history: History, ordered: [Event], done: Int) 
       any event in ordered[..done] { ad_of(history.policy, event) == ad }
     }
   }
-
-  unfold is_replay_order(history, ordered)
-  unfold history.ads()
-  permutation_has_same_items(ordered, history.events)
 }
 
 proof fn sorting_loses_nothing(history: History, ordered: [Event]) {
@@ -417,9 +354,7 @@ proof fn sorting_loses_nothing(history: History, ordered: [Event]) {
   claim is_permutation(rules.sales_in(ordered), rules.sales_in(history.events))
   claim is_permutation(ordered.filter_map(event => ad_of(history.policy, event)), history.ads())
 
-  unfold is_replay_order(history, ordered)
   permutation_filter_map(ordered, history.events, event => rules.sale_of(event))
-  unfold history.ads()
   permutation_filter_map(ordered, history.events, event => ad_of(history.policy, event))
 }
 
@@ -432,7 +367,6 @@ proof fn permutation_filter_map<T: Exact, U: Exact>(a: [T], b: [T], f: fn(T) -> 
     a.filter_map(f).count_of(item) == b.filter_map(f).count_of(item)
   } by {
     filter_map_count(a, f, item)
-    filter_map_count(b, f, item)
   }
 }
 

@@ -86,21 +86,44 @@ fn print_credit(policy_json: Str, events_csv: Str, as_of: Moment) {
 
 ## What's proved, and what's tested
 
-Proved, of every report that `replay` returns:
+**Proved,** of `replay`, for any policy, events and report time:
 
-- The campaigns' revenue and the uncredited revenue add up to the purchases made by the report's
-  time. A campaign's revenue is the sum of the purchases that are credited to it.
-- A user is new at most once, and only at an install with no earlier use of the app.
-- A user is won back only from dormant, and with no use in the inactivity period before it. Once
-  someone has used the app, their credit changes only when they're won back.
-- A campaign wins a user only with a view or a click by that user, inside its window.
-- A user has as many verdicts as views and clicks.
+- **Users.** Everyone with an event by the report's time is listed once, and nobody else is.
+- **Stages.** A user becomes new, active, dormant and won back exactly when the rules above say,
+  with no turn added or left out. So a reinstall never makes anyone new, and nobody is won back or
+  changes campaign within the inactivity period after a use of the app.
+- **Credit.** At a first install or a return, the best of all that user's eligible ads takes the
+  credit, so an eligible click beats any view. It goes to no campaign only if no ad is eligible,
+  and never to an ad outside its window. It changes at no other time.
+- **Purchases.** Each is listed once, with its time and amount, and goes to whoever has the buyer's
+  credit at that time. That's no campaign, or one in the policy whose ad the buyer had seen.
+- **Verdicts.** Each of a user's views and clicks has exactly one, and that user's events bear out
+  its reason. Exactly one ad has won for each time that a campaign took the credit.
+- **What's next.** The front runner is the best pending ad, and there's none only if no ad is pending.
+  The time from which credit can change is one inactivity period after the last use.
+- **Totals.** Each campaign's revenue and counts are those of its users' purchases, turns and
+  verdicts. With the uncredited ones they add up to the overall totals, whose revenue is the sum of
+  the purchases made by the report's time.
+- **Row order.** Reordering the events doesn't change who has a user's credit at any time.
+- **Refusals.** It fails exactly when, by the report's time, there's an ad for a campaign that isn't
+  listed or more revenue than fits in 64 bits of cents.
 
-Proved, of the ads that compete for one install or return: if any is inside its window, exactly one
-wins. An eligible click beats any view, and the reason that each other ad is given is true.
+The claims are in [src/credit.stet](src/credit.stet), in terms that [src/rules.stet](src/rules.stet)
+defines from a user's events. [src/harms.stet](src/harms.stet) says again what must never happen,
+without those definitions of eligibility, rank and stages. src/proofs/ has only lemmas.
 
-Only tested, against a slow model on generated events: which ads get to compete, that users do go
-dormant and come back when they should, that a purchase goes to the campaign with the credit at the
-time, the counts in the totals, that the order of events doesn't matter, and that valid events aren't
-refused. Reading the files, the front runner and the printed reports are tested by examples, and
-every report is run on half a million events.
+**Where the proofs stop.** They begin at a parsed policy and events, and end at the `Report`. They're
+about calls that return or fail, and don't rule out a panic or running out of memory.
+
+**Only tested:**
+
+- Reading the two files, choosing the report's time, and all that's printed, including the wording
+  of reasons and the ends of windows. All five reports, as tables and as CSV, are compared with a
+  slow model on generated files. Bad input, messages and exit codes are tested by examples.
+- The order of a user's verdicts and purchases, and the count of reinstalls. The library is compared
+  with the same model, on times down to the microsecond.
+- That reordering the events leaves the whole of the totals and turns the same.
+- Size: every report is run on half a million events.
+
+**Checked at run time:** that no window or price is negative, that the inactivity period isn't zero,
+and that a direct caller of `journey.follow` gives it no event after the report's time.

@@ -1,5 +1,5 @@
 // What must never happen in a report. These are worded on the rows that `replay` is given, without
-// the terms in rules.stet, so that a mistake in those can't excuse one in the code.
+// rules.stet's account of eligibility, rank and stages, so a mistake there can't excuse the code.
 part proofs/harms
 
 import ./contest { Ad }

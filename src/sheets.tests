@@ -23,6 +23,14 @@ test "the reasons that the example doesn't show" {
   ]
 }
 
+test "a view that a click outlasts isn't told that it can win" {
+  report = credit.replay(sample_policy(), [on(0, :click("search")), on(1, :view("video"))], day(1))
+  expect claims_sheet(sample_policy(), report.users).rows.map(row => row[6]) == [
+    "can win an install or return before 1970-01-08T00:00:00Z",
+    "its window is open until 1970-01-04T00:00:00Z, but an ad from search is ahead",
+  ]
+}
+
 test "a time past the last timestamp isn't shown as that timestamp" {
   last = time.parse("9999-12-31T23:59:59.999999Z") else panic("that's a timestamp")
   expect time_cell(last) == "9999-12-31T23:59:59.999999Z"

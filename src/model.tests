@@ -188,20 +188,24 @@ pub fn expected_total(models: [Model], credit: Text?) -> Total {
 
 fn Rules.span(self, ticks: Int) -> Span { Span { length: 1us * (ticks * @scale.micros) } }
 
-fn replay_rows(rules: Rules, rows: [Row], now: Int) -> Report {
+pub fn Rules.policy(self) -> Policy {
   campaigns = Map.of(Name.all, name => {
-    terms = rules.terms[Int(name)]
+    terms = @terms[Int(name)]
     (
       Text(name.name),
       Campaign {
         network: "n",
-        click_window: rules.span(terms.click_ticks),
-        view_window: rules.span(terms.view_ticks),
+        click_window: @span(terms.click_ticks),
+        view_window: @span(terms.view_ticks),
         priority: terms.priority,
       },
     )
   })
 
+  Policy { inactivity: @span(@inactivity), campaigns }
+}
+
+pub fn replay_rows(rules: Rules, rows: [Row], now: Int) -> Report {
   log = rows.map(row => {
     action: Action = match row.kind {
       :view => :view(row.campaign.name)
@@ -214,7 +218,7 @@ fn replay_rows(rules: Rules, rows: [Row], now: Int) -> Report {
     Event { at: moment(row.at), user: row.person.name, action }
   })
 
-  credit.replay(Policy { inactivity: rules.span(rules.inactivity), campaigns }, log, moment(now))
+  credit.replay(rules.policy(), log, moment(now))
 }
 
 // Has a model for each person with an event by `now`.

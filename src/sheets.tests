@@ -1,3 +1,4 @@
+import ./model { Row, Rules, Tick, replay_rows }
 import ./samples { day, on, sample_policy }
 
 test "the reasons that the example doesn't show" {
@@ -29,6 +30,35 @@ test "a view that a click outlasts isn't told that it can win" {
     "can win an install or return before 1970-01-08T00:00:00Z",
     "its window is open until 1970-01-04T00:00:00Z, but an ad from search is ahead",
   ]
+}
+
+test "what's said of a pending ad comes true" (rules: Rules, seed: u32, tick: Tick) {
+  now = rules.time_of(tick)
+  rows = model.ragged_rows(rules, seed)
+    .filter(row => row.at <= now)
+    .map(row => Row { ..row, person: :ann })
+  for i, cells in claims_sheet(rules.policy(), replay_rows(rules, rows, now).users).rows {
+    (verdict, reason) = (cells[5], cells[6])
+    if verdict != "pending" { continue }
+    [end] = reason.words().filter_map(word => time.parse(word.trim_suffix(",")))
+      else panic("the reason gives one time")
+
+    last_chance = verdicts_on_install(rules, rows, end.micros() - 1)[i]
+    expect last_chance is :won(_) | :beaten(_, _, _)
+    expect verdicts_on_install(rules, rows, end.micros())[i] is :outside_window(_)
+    if reason.contains("can win") {
+      expect last_chance is :won(_)
+    } else {
+      expect verdicts_on_install(rules, rows, now)[i] is :beaten(_, _, winner)
+        and reason.words().has(winner)
+    }
+  }
+}
+
+// What would become of one person's ads if their next event were an install at that time.
+fn verdicts_on_install(rules: Rules, rows: [Row], at: Int) -> List<contest.Verdict> {
+  report = replay_rows(rules, rows + [Row { ..rows[0], at, kind: :install }], at)
+  report.users[0].journey.rulings().map(ruling => ruling.verdict)
 }
 
 test "a time past the last timestamp isn't shown as that timestamp" {

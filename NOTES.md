@@ -40,5 +40,7 @@
   command refuses a campaign named `(none)` or `(all)`.
 - "Users held" includes dormant users. People who only saw ads are listed by `users`, and are in no
   count of users. A pending ad isn't counted as rejected.
+- Of a user's pending ads, `claims` says "can win" only of the front runner. The others are told who
+  is ahead, and can win only if they outlast every better ad.
 - CSV reports have no `(all)` row, and put a `'` before a cell that could run as a formula.
 - An events file with no rows needs `--at`.

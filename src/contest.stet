@@ -16,7 +16,7 @@ pub type Verdict =
   | user_was_active    // There was no turn to compete for.
   | already_installed  // The user's first use, after the ad, wasn't an install.
   | expired            // Its window has closed, and no install or return has followed.
-  | pending            // Its window is still open, and it may yet win.
+  | pending            // Its window is still open, so it may yet compete.
 
 pub fn Verdict.is_rejection(self) -> Bool { self is not :won(_) | :pending }
 

@@ -164,8 +164,11 @@ pub fn Model.dormant_from(self) -> Int? { (try @use_before(@now + 1)) + @rules.p
 // The ad that would win if the user installed the app now.
 pub fn Model.front_runner(self) -> Row? {
   if @uses_at(@now) > 0 { return none }
-  install = Row { ..@rows[0], at: @now, kind: :install }
-  Model { ..self, rows: @rows + [install] }.winner(@now)
+  @with_install_now().winner(@now)
+}
+
+pub fn Model.with_install_now(self) -> Model {
+  Model { ..self, rows: @rows + [Row { ..@rows[0], at: @now, kind: :install }] }
 }
 
 fn Model.reinstalls(self) -> Int {

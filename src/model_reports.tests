@@ -129,13 +129,13 @@ fn claim_rows(user: Model) -> List<List<Text>> {
         :pending => "pending"
         else => "rejected"
       },
-      reason(user.rules, ad, verdict),
+      reason(user, i, ad, verdict),
     ]
   })
 }
 
-fn reason(rules: Rules, ad: Row, verdict: Verdict) -> Text {
-  window = length_text(rules.window(ad) / 1_000_000)
+fn reason(user: Model, position: Int, ad: Row, verdict: Verdict) -> Text {
+  (window, end) = (length_text(user.rules.window(ad) / 1_000_000), window_end(user.rules, ad))
   match verdict {
     :won(turn) => "best claim on the install or return at {time_text(turn)}"
     :beaten(_, :view_against_click, winner) => "{winner} has a click, which beats any view"
@@ -147,7 +147,10 @@ fn reason(rules: Rules, ad: Row, verdict: Verdict) -> Text {
     :user_was_active => "the user was already active"
     :already_installed => "the user already had the app"
     :expired => "its {window} window closed with no install or return"
-    :pending => "can win an install or return before {window_end(rules, ad)}"
+    :pending => match user.with_install_now().verdicts()[position].1 {
+      :beaten(_, _, winner) => "its window is open until {end}, but an ad from {winner} is ahead"
+      else => "can win an install or return before {end}"
+    }
   }
 }
 

@@ -141,13 +141,23 @@ pub fn claims_sheet(policy: Policy, users: [User]) -> Sheet {
       words("verdict"),
       words("reason"),
     ],
-    rows: users.flat_map(
-      user => user.journey.rulings().map(ruling => claim_cells(policy, user.id, ruling))
-    ),
+    rows: users.flat_map(user => claim_rows(policy, user)),
   }
 }
 
-fn claim_cells(policy: Policy, user: Str, ruling: Ruling) -> List<Text> {
+fn claim_rows(policy: Policy, user: User) -> List<List<Text>> {
+  (rulings, leader) = (user.journey.rulings(), user.journey.front_runner())
+
+  // Of two equal ads, only the first would win.
+  lead = rulings.find_where(ruling => ruling.ad == leader)
+  List.filled_by(rulings.size, i => {
+    ahead: Text? = if i == lead { none } else { leader?.campaign }
+    claim_cells(policy, user.id, rulings[i], ahead)
+  })
+}
+
+// `ahead` is the campaign of the user's front runner, if that's another ad.
+fn claim_cells(policy: Policy, user: Str, ruling: Ruling, ahead: Text?) -> List<Text> {
   ad = ruling.ad
   terms = policy.campaigns.get(ad.campaign) else panic("the report was made with this policy")
   verdict = if ruling.verdict.is_rejection() {
@@ -158,10 +168,11 @@ fn claim_cells(policy: Policy, user: Str, ruling: Ruling) -> List<Text> {
     "won"
   }
 
-  [user, time_cell(ad.at), ad.kind.name, ad.campaign, terms.network, verdict, reason_cell(ruling)]
+  reason = reason_cell(ruling, ahead)
+  [user, time_cell(ad.at), ad.kind.name, ad.campaign, terms.network, verdict, reason]
 }
 
-fn reason_cell(ruling: Ruling) -> Text {
+fn reason_cell(ruling: Ruling, ahead: Text?) -> Text {
   match ruling.verdict {
     :won(turn) => "best claim on the install or return at {time_cell(turn)}"
     :beaten(_, defeat, winner) => defeat_text(defeat, winner)
@@ -169,8 +180,14 @@ fn reason_cell(ruling: Ruling) -> Text {
     :user_was_active => "the user was already active"
     :already_installed => "the user already had the app"
     :expired => "its {window_text(ruling.ad)} closed with no install or return"
-    :pending => "can win an install or return before {time_cell(ruling.ad.window_end())}"
+    :pending => pending_text(ruling.ad, ahead)
   }
+}
+
+fn pending_text(ad: Ad, ahead: Text?) -> Text {
+  end = time_cell(ad.window_end())
+  rival = ahead else return "can win an install or return before {end}"
+  "its window is open until {end}, but an ad from {rival} is ahead"
 }
 
 fn window_text(ad: Ad) -> Text { "{Span { length: ad.window }} window" }

@@ -38,6 +38,7 @@ test "a header is needed, and rows aren't" {
 test "a row that doesn't fit its event is refused" {
   (cells, mistake) = each(
     (" ,install,,", Mistake.no_user),
+    ("\u{a0},install,,", Mistake.no_user),
     ("ann,click,,", Mistake.no_campaign),
     ("ann,view,,", Mistake.no_campaign),
     ("ann,install,search,", Mistake.stray_campaign),

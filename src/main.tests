@@ -193,6 +193,14 @@ test "a window and a period can outlast the calendar" with scenarios {
   })
 }
 
+test "a no-break space after an id doesn't make a reinstall new" with scenarios {
+  with_example(() => {
+    write_file("events", header + "2026-03-01,ann,install,,\n2026-03-02,ann\u{a0},install,,\n")
+    expect csv.rows(run_command("turns policy events --csv").stdout, ',')[1..].map(row => row[2])
+      == ["new", "active"]
+  })
+}
+
 test "bad input exits with 1, and prints no report" with scenarios {
   with_example(() => {
     write_file("events", header + "2026-03-01,ann,click,radio,\n")

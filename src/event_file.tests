@@ -1,4 +1,4 @@
-import ./samples { on }
+import ./samples { Padding, on }
 
 const header = "time,user,event,campaign,amount\n"
 
@@ -27,6 +27,16 @@ test "each kind of event is read" {
 test "a spreadsheet's file is read, whatever its other columns" {
   text = "\u{feff}Event, User,Note,Time,Amount,Campaign\r\n,,,,,\r\ninstall, ann ,\"a, b\",1970-01-01, , \r\n"
   expect parse(text) == [on(0, :install)]
+}
+
+test "a name is read whole, and without the spaces around it" (inner: Text, padding: Padding) {
+  (user, campaign) = ("0Ü{inner}-6D92078A-8246-4BA4-AE5B-76104861E7DC", "Été {inner}0")
+  var file = csv.Writer.for_programs(',')
+  file.write_row(["1970-01-01", padding.around(user), "view", padding.around(campaign), ""])
+  file.write_row(["1970-01-01", padding.around(user), "click", padding.around(campaign), ""])
+  file.write_row(["1970-01-01", padding.around(user), "install", padding.around(""), ""])
+  expect parse(header + file.take_text())
+    == [on(0, :view(campaign), user), on(0, :click(campaign), user), on(0, :install, user)]
 }
 
 test "a header is needed, and rows aren't" {

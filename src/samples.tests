@@ -23,6 +23,26 @@ pub fn sample_policy() -> Policy {
   Policy { inactivity: Span { length: 720h }, campaigns }
 }
 
+// Characters that show as a gap or as nothing, and come along when a name is pasted.
+pub table Gap     | text: Str {
+  nothing         | ""
+  space           | " "
+  tab             | "\t"
+  line_break      | "\r\n"
+  no_break        | "\u{a0}"
+  narrow          | "\u{202f}"
+  ideographic     | "\u{3000}"
+  zero_width      | "\u{200b}"
+  word_joiner     | "\u{2060}"
+  byte_order_mark | "\u{feff}"
+}
+
+pub data Padding { before: List<Gap>, after: List<Gap> }
+
+pub fn Padding.around(self, name: Str) -> Text {
+  @before.map(gap => gap.text).join("") + name + @after.map(gap => gap.text).join("")
+}
+
 pub fn on(n: Int, take action: Action, user: Str = "ann") -> Event {
   Event { at: day(n), user, action }
 }

@@ -36,8 +36,8 @@
 - A bad row stops the run, and so does an ad for a campaign that the policy doesn't list, unless the
   ad is after the report's time. A campaign or an amount on an event that has no use for it is a bad
   row. Other columns are ignored, but unknown fields in the policy are refused.
-- User ids and campaign names are compared exactly, after spaces around a cell are dropped. The
-  command refuses a campaign named `(none)` or `(all)`.
+- User ids and campaign names are compared exactly, after spaces around a cell are dropped,
+  including no-break and zero-width ones. The command refuses a campaign named `(none)` or `(all)`.
 - "Users held" includes dormant users. People who only saw ads are listed by `users`, and are in no
   count of users. A pending ad isn't counted as rejected.
 - Of a user's pending ads, `claims` says "can win" only of the front runner. The others are told who

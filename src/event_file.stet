@@ -2,6 +2,7 @@
 import csv
 import time
 import ./events { Action, Event, Money, Price }
+import ./names
 
 // A time as an analyst writes it: in RFC 3339, or as a date, which means that day's start in UTC.
 pub data When { moment: Moment }
@@ -36,7 +37,7 @@ pub BadRow is Shown {
 }
 
 type Kind = view | click | install | session | purchase
-data Row { time: When, user: Text, event: Kind, campaign: Text?, amount: Money? }
+data Row { time: When, user: Text, event: Kind, campaign: Text, amount: Money? }
 
 Row is csv.Csv
 
@@ -66,12 +67,15 @@ pub MissingColumn is Shown {
 }
 
 fn Row.to_event(self) -> Event {
-  if @user.is_empty() { fail Mistake.no_user }
-  if @campaign is not none and @event is not :view | :click { fail Mistake.stray_campaign }
+  (user, campaign) = (names.trim(@user), names.trim(@campaign))
+  is_ad = @event is :view | :click
+  if user.is_empty() { fail Mistake.no_user }
+  if is_ad and campaign.is_empty() { fail Mistake.no_campaign }
+  if not is_ad and not campaign.is_empty() { fail Mistake.stray_campaign }
   if @amount is not none and @event is not :purchase { fail Mistake.stray_amount }
   action: Action = match @event {
-    :view => :view(@campaign else fail Mistake.no_campaign)
-    :click => :click(@campaign else fail Mistake.no_campaign)
+    :view => :view(campaign)
+    :click => :click(campaign)
     :install => :install
     :session => :session
     :purchase => {
@@ -80,5 +84,5 @@ fn Row.to_event(self) -> Event {
     }
   }
 
-  Event { at: @time.moment, user: @user, action }
+  Event { at: @time.moment, user, action }
 }

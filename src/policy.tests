@@ -45,6 +45,7 @@ test "a span reads back as it's printed" (seconds: u32) {
 test "a mistake in a policy is refused, with its reason" {
   expect complaint(sample.replace("30d", "0d")).contains("the inactivity period can't be zero")
   expect complaint(sample.replace("video", "")).contains("a campaign's name can't be empty")
+  expect complaint(sample.replace("video", "search ")).contains("can't begin or end with a space")
   expect complaint(sample.replace("7d", "7")).contains("such as 7d")
   expect complaint(sample.replace("priority", "priorty")).contains("priorty")
   expect complaint(sample.replace(`"view_window": "0s"`, `"priority": 1`)).contains("view_window")

@@ -1,3 +1,7 @@
+import csv
+import ./event_file
+import ./samples { Padding, on }
+
 const sample = """
   \{"inactivity": "30d", "campaigns": \{
     "search": \{"network": "Findr", "click_window": "7d", "view_window": "90m", "priority": 2},
@@ -50,4 +54,20 @@ test "a mistake in a policy is refused, with its reason" {
   expect complaint(sample.replace("priority", "priorty")).contains("priorty")
   expect complaint(sample.replace(`"view_window": "0s"`, `"priority": 1`)).contains("view_window")
   expect complaint(sample.replace("video", "search")).contains("appears twice")
+}
+
+test "an event can name any campaign that a policy can" (core: Text, padding: Padding) {
+  plain = "a{core}z"
+  name: Text = each(plain, core, padding.around(plain), padding.around(""))
+  policy = parse(sample.replace(`"video"`, json.encode(name))) catch _ {
+    expect name != plain
+    return
+  }
+
+  for listed, _ in policy.campaigns {
+    var file = csv.Writer.for_programs(',')
+    file.write_row(["time", "user", "event", "campaign", "amount"])
+    file.write_row(["1970-01-01", "ann", "click", listed, ""])
+    expect event_file.parse(file.take_text()) == [on(0, :click(listed))]
+  }
 }

@@ -1,6 +1,7 @@
 // What an analyst chooses: the inactivity period, and each campaign's windows and priority.
 import json { Json }
 import ./contest { Ad, AdKind }
+import ./names
 
 // A length of time that's written as a whole number and a unit, such as 30d or 90m.
 pub data Span { length: Duration } where length >= 0s
@@ -37,7 +38,9 @@ pub data Campaign { network: Text, click_window: Span, view_window: Span, priori
 
 pub data Policy { inactivity: Span, campaigns: Map<Text, Campaign> }
   where inactivity.length > 0s, "the inactivity period can't be zero",
-    not campaigns.has(""), "a campaign's name can't be empty"
+    not campaigns.has(""), "a campaign's name can't be empty",
+    campaigns.all((name, _) => names.trim(name) == name),
+    "a campaign's name can't begin or end with a space"
 
 pub Policy is Json
 

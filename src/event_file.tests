@@ -29,6 +29,11 @@ test "a spreadsheet's file is read, whatever its other columns" {
   expect parse(text) == [on(0, :install)]
 }
 
+test "other columns may share a name" {
+  text = "id,time,user,event,campaign,amount,ID\n7,1970-01-01,ann,install,,,8\n"
+  expect parse(text) == [on(0, :install)]
+}
+
 test "a name is read whole, and without the spaces around it" (inner: Text, padding: Padding) {
   (user, campaign) = ("0Ü{inner}-6D92078A-8246-4BA4-AE5B-76104861E7DC", "Été {inner}0")
   var file = csv.Writer.for_programs(',')

@@ -1,3 +1,4 @@
+import random
 import ./samples { Padding, on }
 
 const header = "time,user,event,campaign,amount\n"
@@ -32,6 +33,33 @@ test "a spreadsheet's file is read, whatever its other columns" {
 test "other columns may share a name" {
   text = "id,time,user,event,campaign,amount,ID\n7,1970-01-01,ann,install,,,8\n"
   expect parse(text) == [on(0, :install)]
+}
+
+test "other columns change nothing, whatever they have" (others: List<(Text, Text)>, seed: u32) {
+  used: List<(Text, Text)> = [
+    ("time", "1970-01-01"),
+    ("user", "ann"),
+    ("event", "purchase"),
+    ("campaign", ""),
+    ("amount", "4.5"),
+  ]
+  unused = others.filter(other => not used.any(each => other.0.lower_ascii().contains(each.0)))
+  var columns = used + unused + unused.first_items(each(0, 3)), rng = random.new(seed)
+  rng.shuffle(edit columns)
+  var file = csv.Writer.for_programs(',')
+  file.write_row(columns.map(column => column.0))
+  file.write_row(columns.map(column => column.1))
+  text = each("", "\u{feff}", "\n") + file.take_text()
+  expect parse(text) == [on(0, :purchase(4.50))]
+
+  file.write_row(columns.map(column => if column.0 == "amount" { "" } else { column.1 }))
+  line = text.count("\n") + 1
+  expect complaint(text + file.take_text()) == "line {line}: a purchase needs an amount"
+}
+
+test "a column that's used can't be repeated" {
+  name = each("time", "user", "event", "campaign", "amount", " Amount")
+  expect complaint("id,id,{name},{header}").contains("two columns have the same name")
 }
 
 test "a name is read whole, and without the spaces around it" (inner: Text, padding: Padding) {

@@ -43,8 +43,34 @@ Row is csv.Csv
 
 // Returns the events in the order of their rows. Other columns are ignored.
 pub fn parse(text: Str) -> List<Event> {
+  renames = renames_for_repeats(text)
+  if renames.is_empty() { return parse_rows(text) }
+  renamed = csv.with_changes(text, csv.Writer.for_programs(','), renames) catch csv.MissingRow(_) {
+    panic("the header was just read")
+  }
+
+  parse_rows(renamed)
+}
+
+fn column_name(heading: Str) -> Text { heading.trim().lower_ascii() }
+
+// The CSV reader refuses any repeated heading. If there is one, these number the unused columns.
+fn renames_for_repeats(text: Str) -> List<csv.Change> {
+  var header = csv.reader(text, ','), renames = List<csv.Change>()
+  if not header.next() { return [] }
+  distinct_names = Set.of(header.row.map(heading => column_name(heading)))
+  if distinct_names.size == header.row.size { return [] }
+  for column, heading in header.row {
+    if csv.column_names<Row>().has(column_name(heading)) { continue }
+    renames.push(:set(header.row_number, column, "{column} {heading}"))
+  }
+
+  renames
+}
+
+fn parse_rows(text: Str) -> List<Event> {
   var reader = csv.named_reader(text, ','), log = List<Event>()
-  reader.rename_columns(name => name.trim().lower_ascii())
+  reader.rename_columns(column_name)
   for name in csv.column_names<Row>() {
     if not reader.names.has(name) { fail MissingColumn { name } }
   }

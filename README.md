@@ -65,16 +65,15 @@ They're all held in memory: five million take about 5 seconds and 2 GB.
 
 ## The library
 
-Everything in src/ but main.stet and sheets.stet is the library, which reads no files and no clock.
-Start from `replay` in [src/credit.stet](src/credit.stet). Events can be parsed, or built directly.
+Add it to a Stet project with `stet add DIR apps/credit`, where DIR is this folder and `apps` is any
+scope. [credit.stet](credit.stet) lists what it offers. It reads no files and no clock, and a policy
+and events can be parsed, or built directly.
 
 ```stet
-import ./credit
-import ./event_file
-import ./policy
+import apps/credit
 
 fn print_credit(policy_json: Str, events_csv: Str, as_of: Moment) {
-  report = credit.replay(policy.parse(policy_json), event_file.parse(events_csv), as_of)
+  report = credit.replay(credit.parse_policy(policy_json), credit.parse_events(events_csv), as_of)
   for user in report.users {
     campaign = user.journey.credit() else "no campaign"
     Console.print("{user.id}: {campaign}")

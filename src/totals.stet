@@ -15,7 +15,7 @@ pub data Total {
 // Names one of a Total's fields, so that a claim can cover them all.
 pub type Figure = new_users | win_backs | users_held | rejected_ads | purchases | cents
 
-pub spec fn Total.figure(self, figure: Figure) -> Int {
+internal spec fn Total.figure(self, figure: Figure) -> Int {
   match figure {
     :new_users => @new_users
     :win_backs => @win_backs
@@ -36,7 +36,7 @@ pub type Totals { by_credit: Map<Text?, Total> = Map(), pub readonly overall: To
   }
   claim every _, total in @by_credit { total.revenue >= 0 }
 
-pub fn Totals.new() -> Totals { Totals {} }
+internal fn Totals.new() -> Totals { Totals {} }
 
 // Returns a campaign's total, or for none, what no campaign was credited with.
 pub fn Totals.of(self, credit: Text?) -> Total { @by_credit.get(credit) else Total {} }
@@ -71,11 +71,11 @@ spec fn from_rulings(rulings: [Ruling], credit: Text?, figure: Figure) -> Int {
   rulings.count(ruling => credit == ruling.ad.campaign and ruling.verdict is not :won(_) | :pending)
 }
 
-pub spec fn Totals.gain(self, before: Totals, credit: Text?, figure: Figure) -> Int {
+internal spec fn Totals.gain(self, before: Totals, credit: Text?, figure: Figure) -> Int {
   @of(credit).figure(figure) - before.of(credit).figure(figure)
 }
 
-pub fn Totals.add_user(edit self, user: Journey) {
+internal fn Totals.add_user(edit self, user: Journey) {
   claim fails == (old @overall.revenue.units + user.cents() > Int.max_value())
   claim if succeeds {
     @overall.revenue.units == old @overall.revenue.units + user.cents()

@@ -1,0 +1,59 @@
+// What other projects import. Start from `replay`.
+
+pub module
+
+import csv
+import json
+import ./src/contest
+import ./src/credit as replaying
+import ./src/event_file
+import ./src/events
+import ./src/journey
+import ./src/policy
+import ./src/totals
+
+// What goes in.
+pub type Policy = policy.Policy
+pub type Campaign = policy.Campaign
+pub type Span = policy.Span
+pub type Event = events.Event
+pub type Action = events.Action
+pub type Money = events.Money
+pub type Price = events.Price
+
+// What comes out.
+pub type Report = replaying.Report
+pub type User = replaying.User
+pub type Journey = journey.Journey
+pub type Stage = journey.Stage
+pub type Turn = journey.Turn
+pub type Purchase = journey.Purchase
+pub type Ad = contest.Ad
+pub type AdKind = contest.AdKind
+pub type Ruling = contest.Ruling
+pub type Verdict = contest.Verdict
+pub type Defeat = contest.Defeat
+pub type Totals = totals.Totals
+pub type Total = totals.Total
+
+// Why input is refused.
+pub type BadRow = event_file.BadRow
+pub type Mistake = event_file.Mistake
+pub type MissingColumn = event_file.MissingColumn
+pub type UnknownCampaign = journey.UnknownCampaign
+pub type RevenueTooLarge = totals.RevenueTooLarge
+
+// Reads a policy from JSON.
+pub fn parse_policy(source: [u8]) -> Policy fails json.Error { policy.parse(source) }
+
+// Reads events from CSV, with the columns time, user, event, campaign and amount.
+pub fn parse_events(text: Str) -> List<Event>
+    fails BadRow | MissingColumn | csv.ParseError | csv.RecordError {
+  event_file.parse(text)
+}
+
+// Reports how things stood at `as_of`, leaving out later events. They may come in any order.
+pub fn replay(terms: Policy, log: [Event], as_of: Moment) -> Report
+    fails UnknownCampaign | RevenueTooLarge {
+  replaying.replay(terms, log, as_of)
+}

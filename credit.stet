@@ -2,6 +2,9 @@
 
 pub module
 
+// This covers every module that the library imports from src/.
+must only panic explicitly
+
 import csv
 import json
 import ./src/contest

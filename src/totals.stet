@@ -155,11 +155,15 @@ fn Totals.add(edit self, credit: Text?, more: Total) {
 
 fn Total.plus(self, more: Total) -> Total {
   Total {
-    new_users: @new_users + more.new_users,
-    win_backs: @win_backs + more.win_backs,
-    users_held: @users_held + more.users_held,
-    rejected_ads: @rejected_ads + more.rejected_ads,
-    purchases: @purchases + more.purchases,
+    new_users: add_counts(@new_users, more.new_users),
+    win_backs: add_counts(@win_backs, more.win_backs),
+    users_held: add_counts(@users_held, more.users_held),
+    rejected_ads: add_counts(@rejected_ads, more.rejected_ads),
+    purchases: add_counts(@purchases, more.purchases),
     revenue: @revenue.checked_add(more.revenue) else fail RevenueTooLarge {},
   }
+}
+
+fn add_counts(a: Int, b: Int) -> Int {
+  a.checked_add(b) else panic("no count is more than the number of events")
 }

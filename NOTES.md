@@ -5,7 +5,8 @@
   the return. Some attribution vendors leave it with the earlier campaign, which would raise that
   campaign's revenue.
 - **Can an ad that was shown just before the user went dormant win them back?** Here, no, even if
-  its window is still open when they return. It reached an active user.
+  its window is still open when they return. It reached an active user. So a view just after the
+  lapse beats a click just before it.
 - **What is a session or a purchase with no install before it?** Here, proof that the user had the
   app before the events begin. They're active and never new, no campaign has the credit, and a later
   install is a reinstall. So a clock that puts the first session before the install costs a campaign
@@ -13,6 +14,14 @@
 - **Do priorities outrank recency?** Here, yes. The order is click over view, then the higher
   priority, then the later ad. With equal priorities that's plain last click.
 - **Are there refunds?** The spec has none, so a negative amount is refused.
+- **May one file mix dates with times of day?** Here, yes, and a date is that day's start. So an
+  install with only a date comes before that day's timed click, which then gets no credit. Such a
+  file could be refused instead.
+- **Is `--csv` for Excel, or for scripts too?** Here, it has no byte-order mark and ids are written as
+  they are, which suits scripts. Excel may garble accents, and change ids such as 007 or an 18-digit
+  campaign number. A mark, and a `'` before such ids, would stop that, but scripts would see both.
+- **May a table cut a very long id?** Here, no, so every row is as wide as the widest. One id of
+  30,000 characters among 30,000 users makes a 900 MB table. `--csv` has no padding.
 
 ## Rules that must always hold
 1. Each purchase is credited to exactly one campaign or to none, so the totals match revenue.

@@ -37,7 +37,8 @@ Build it with `stet build`, which writes tmp/main. Then:
 
 A report is as of the last event, or of `--at TIME`, which leaves out later events. `--csv` prints it
 for a spreadsheet. The exit code is 1 for a mistake in the policy or the events, 2 for a wrong
-command line or a file that can't be read as text, and 3 if output was lost.
+command line or a file that can't be read as text, 3 if output was lost, and 141 if a pipe's reader
+stopped early.
 
 **The policy** ([example](example/policy.json)) has the `inactivity` period and the `campaigns`. Each
 has a `network`, a `click_window`, a `view_window` and, if it isn't 0, a `priority`. Lengths are
@@ -46,7 +47,7 @@ written as `30d`, `12h`, `90m` or `45s`, and a window of `0s` turns that kind of
 **The events** ([example](example/events.csv)) are CSV, in any order, with the columns `time`, `user`,
 `event`, `campaign` and `amount`. An event is a `view` or a `click`, with a campaign, an `install`, a
 `session`, or a `purchase`, with an amount. A time is RFC 3339, or a date for that day's start in UTC.
-They're all held in memory: five million take about 5 seconds and 2 GB.
+They're all held in memory: five million take 5 to 8 seconds and about 2 GB.
 
 ## How credit is decided
 
@@ -99,7 +100,8 @@ fn print_credit(policy_json: Str, events_csv: Str, as_of: Moment) {
 - **Verdicts.** Each of a user's views and clicks has exactly one, and that user's events bear out
   its reason. Exactly one ad has won for each time that a campaign took the credit.
 - **What's next.** The front runner is the best pending ad, and there's none only if no ad is pending.
-  The time from which credit can change is one inactivity period after the last use.
+  The time from which credit can change is one inactivity period after the last use, or the year
+  20237, where Stet's times end, if that's sooner.
 - **Totals.** Each campaign's revenue and counts are those of its users' purchases, turns and
   verdicts. With the uncredited ones they add up to the overall totals, whose revenue is the sum of
   the purchases made by the report's time.
@@ -112,17 +114,21 @@ defines from a user's events. [src/harms.stet](src/harms.stet) says again what m
 without those definitions of eligibility, rank and stages. src/proofs/ has only lemmas.
 
 **Where the proofs stop.** They begin at a parsed policy and events, and end at the `Report`. They're
-about calls that return or fail, and don't rule out a panic or running out of memory.
+about calls that return or fail. The library's own code, parsing included, is proved to have no bad
+index, conversion or overflow, unless a count passes 64 bits. That leaves its two calls of `panic`,
+which say what they assume, any panic in Stet's libraries or the command, and running out of memory.
 
 **Only tested:**
 
 - Reading the two files, choosing the report's time, and all that's printed, including the wording
   of reasons and the ends of windows. All five reports, as tables and as CSV, are compared with a
-  slow model on generated files. Bad input, messages and exit codes are tested by examples.
+  slow model on generated files, and what's said of a pending ad is played out. Names and unused
+  columns are generated too. Bad input, messages and exit codes are tested by examples.
+- That another project can add the library, and that credit.stet passes its calls on.
 - The order of a user's verdicts and purchases, and the count of reinstalls. The library is compared
   with the same model, on times down to the microsecond.
 - That reordering the events leaves the whole of the totals and turns the same.
 - Size: every report is run on half a million events.
 
 **Checked at run time:** that no window or price is negative, that the inactivity period isn't zero,
-and that a direct caller of `journey.follow` gives it no event after the report's time.
+and that no campaign's name is empty or has a space at either end.

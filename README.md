@@ -47,7 +47,7 @@ written as `30d`, `12h`, `90m` or `45s`, and a window of `0s` turns that kind of
 **The events** ([example](example/events.csv)) are CSV, in any order, with the columns `time`, `user`,
 `event`, `campaign` and `amount`. An event is a `view` or a `click`, with a campaign, an `install`, a
 `session`, or a `purchase`, with an amount. A time is RFC 3339, or a date for that day's start in UTC.
-They're all held in memory: five million take 5 to 8 seconds and about 2 GB.
+They're all held in memory: five million take 5 to 10 seconds and about 2 GB.
 
 ## How credit is decided
 

@@ -1,27 +1,7 @@
 # Notes
 
 ## Open questions about the spec
-- **Who gets a user who comes back with no eligible ad?** Here, no campaign: the old credit ends at
-  the return. Some attribution vendors leave it with the earlier campaign, which would raise that
-  campaign's revenue.
-- **Can an ad that was shown just before the user went dormant win them back?** Here, no, even if
-  its window is still open when they return. It reached an active user. So a view just after the
-  lapse beats a click just before it.
-- **What is a session or a purchase with no install before it?** Here, proof that the user had the
-  app before the events begin. They're active and never new, no campaign has the credit, and a later
-  install is a reinstall. So a clock that puts the first session before the install costs a campaign
-  that user.
-- **Do priorities outrank recency?** Here, yes. The order is click over view, then the higher
-  priority, then the later ad. With equal priorities that's plain last click.
-- **Are there refunds?** The spec has none, so a negative amount is refused.
-- **May one file mix dates with times of day?** Here, yes, and a date is that day's start. So an
-  install with only a date comes before that day's timed click, which then gets no credit. Such a
-  file could be refused instead.
-- **Is `--csv` for Excel, or for scripts too?** Here, it has no byte-order mark and ids are written as
-  they are, which suits scripts. Excel may garble accents, and change ids such as 007 or an 18-digit
-  campaign number. A mark, and a `'` before such ids, would stop that, but scripts would see both.
-- **May a table cut a very long id?** Here, no, so every row is as wide as the widest. One id of
-  30,000 characters among 30,000 users makes a 900 MB table. `--csv` has no padding.
+None.
 
 ## Rules that must always hold
 1. Each purchase is credited to exactly one campaign or to none, so the totals match revenue.
@@ -31,8 +11,25 @@
 5. No campaign gets credit for an ad outside its window.
 6. Every view and click gets one verdict, and a rejected one says why.
 7. The order of the rows in the events file doesn't change who gets credit.
+8. An install, a return or a purchase is charged for once at most, and only by the campaign that has
+   its credit. No campaign is owed more than its cap in any month.
+9. Once a month is over, neither later events nor a later report time change its rows in the
+   statement, and the order of the events never does.
+10. The statement's new, won back and revenue add up to those of the totals, and its owed adds up to
+    that of the charges.
+11. Fees, shares and caps never change who gets credit.
 
 ## Other rules
+- A return with no eligible ad goes to no campaign, and ends the old campaign's credit.
+- An ad from before the user went dormant can't win them back, even if its window is still open. So
+  a view just after the lapse beats a click just before it.
+- A session or a purchase with no install before it shows that the user already had the app. They're
+  active and never new, no campaign has the credit, and a later install is a reinstall.
+- Priorities outrank recency. With equal priorities, the last click wins.
+- There are no refunds, so a negative amount is refused.
+- One file may mix dates with times of day, and a date is that day's start.
+- CSV is for scripts. It has no byte-order mark, and ids such as 007 are written as they are.
+- A table never cuts an id, so every row is as wide as the widest. CSV has no padding.
 - A window is open from the ad's own instant until just before its end, so a 7d click doesn't count
   exactly 7 days later. A user is dormant at exactly the end of the inactivity period.
 - A day is 24 hours. Times are kept to the microsecond and printed in UTC, and one with a time of day
@@ -53,3 +50,13 @@
   is ahead, and can win only if they outlast every better ad.
 - CSV reports have no `(all)` row, and put a `'` before a cell that could run as a formula.
 - An events file with no rows needs `--at`.
+- A campaign that takes a user's credit charges its fee, which is pending and dated at that turn. It
+  takes the time of their next turn, and is due if that's active, or waived for good if it's dormant.
+- A campaign charges its share of each purchase that's credited to it inside its share window, which
+  opens afresh each time it takes the credit. A share is rounded to the nearest cent, halves up.
+- Charges go by time, then user, then fees before shares, with the older fee or the smaller share
+  first. Due ones use up their campaign's cap for that calendar month, in UTC, in that order. One that
+  doesn't fit is capped, and only what's left is owed. Nothing carries over.
+- A network claims an install or a return once if it had any eligible ad there, whoever won.
+- `charges` and `statement` refuse a total owed that doesn't fit in 64 bits of cents, and the
+  `statement` command refuses a network named `(none)`, even one that would have no row.

@@ -36,7 +36,7 @@ Build it with `stet build`, which writes tmp/main. Then:
 | `purchases` | each purchase, and its campaign |
 
 A report is as of the last event, or of `--at TIME`, which leaves out later events. `--csv` prints it
-for a spreadsheet. The exit code is 1 for a mistake in the policy or the events, 2 for a wrong
+for a script. The exit code is 1 for a mistake in the policy or the events, 2 for a wrong
 command line or a file that can't be read as text, 3 if output was lost, and 141 if a pipe's reader
 stopped early.
 
@@ -48,6 +48,12 @@ written as `30d`, `12h`, `90m` or `45s`, and a window of `0s` turns that kind of
 `event`, `campaign` and `amount`. An event is a `view` or a `click`, with a campaign, an `install`, a
 `session`, or a `purchase`, with an amount. A time is RFC 3339, or a date for that day's start in UTC.
 They're all held in memory: five million take 5 to 10 seconds and about 2 GB.
+
+**Check the times of installs,** since either of these can cost a campaign its credit:
+
+- **A session that's logged before its install,** even by a second. The user is taken to have had the
+  app already, so the install is a reinstall.
+- **An install with only a date.** It's at that day's start, and so before that day's timed ads.
 
 ## How credit is decided
 

@@ -21,7 +21,7 @@ data Options {
   policy: cli.File,  // the windows, priorities and inactivity period, in JSON
   events: cli.File,  // the events, in CSV
   at: When?,         // report as of this time, and not the last event's
-  csv: Bool,         // print CSV for a spreadsheet, and not a table
+  csv: Bool,         // print CSV for a script, and not a table
 }
 
 Command is cli.Cli

@@ -60,3 +60,5 @@ None.
 - A network claims an install or a return once if it had any eligible ad there, whoever won.
 - `charges` and `statement` refuse a total owed that doesn't fit in 64 bits of cents, and the
   `statement` command refuses a network named `(none)`, even one that would have no row.
+- A term can't be null, an amount can't have spaces around it, and a percent is written without a
+  point, so 10.0 is refused. Networks' names are compared and sorted exactly as they're written.

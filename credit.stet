@@ -15,6 +15,10 @@ import ./src/journey
 import ./src/policy
 import ./src/totals
 
+pub type Percent = policy.Percent
+
+pub type Amount = policy.Amount
+
 // What goes in.
 pub type Policy = policy.Policy
 pub type Campaign = policy.Campaign

@@ -1,6 +1,7 @@
-// What an analyst chooses: the inactivity period, and each campaign's windows and priority.
+// What an analyst chooses: the inactivity period, and each campaign's windows, priority and prices.
 import json { Json }
 import ./contest { Ad, AdKind }
+import ./events { Money, Price }
 import ./names
 
 // A length of time that's written as a whole number and a unit, such as 30d or 90m.
@@ -33,8 +34,40 @@ pub Span is FromText {
   }
 }
 
-// Among eligible ads of one kind, the campaign with the higher priority wins.
-pub data Campaign { network: Text, click_window: Span, view_window: Span, priority: Int = 0 }
+// Money that's written as a string, such as "2.50".
+pub data Amount { price: Price }
+
+pub Amount is Shown {
+  fn text(self) -> Text { "{@price}" }
+}
+
+pub Amount is FromText {
+  misfit = `must be an amount of 0 or more, with at most two decimal places, such as "2.50"`
+
+  fn read(text: Str) -> Amount? {
+    // The CSV reader refuses a purchase such as 1E+11, which a spreadsheet may have rounded.
+    (_, exponent) = text.lower_ascii().cut('e')
+    if exponent is some(power) and not power.starts_with("-") { return none }
+    Amount { price: try Price.of(try Money.read(text)) }
+  }
+}
+
+pub type Percent = Int where 0 <= it <= 100
+
+pub data Campaign {
+  network: Text,
+  click_window: Span,
+  view_window: Span,
+  priority: Int = 0,  // Among eligible ads of one kind, the higher priority wins.
+  new_fee: Amount = Amount { price: 0 },
+  win_back_fee: Amount = Amount { price: 0 },
+  revenue_share: Percent = 0,
+  share_window: Span? = none,   // Without one, it's endless.
+  monthly_cap: Amount? = none,  // Without one, it's unlimited.
+}
+
+// A null is refused, since a cap that went missing would raise the bill unnoticed.
+pub Campaign is Json { null_is_none = false }
 
 pub data Policy { inactivity: Span, campaigns: Map<Text, Campaign> }
   where inactivity.length > 0s, "the inactivity period can't be zero",

@@ -71,3 +71,53 @@ test "an event can name any campaign that a policy can" (core: Text, padding: Pa
     expect event_file.parse(file.take_text()) == [on(0, :click(listed))]
   }
 }
+
+fn with_term(field: Str, value: Str) -> Text {
+  sample.replace(`"priority": 2`, "\"{field}\": {value}")
+}
+
+fn search_with(field: Str, value: Str) -> Campaign {
+  parse(with_term(field, value)).campaigns.get("search") else panic("the sample has it")
+}
+
+test "a campaign charges nothing, without end or limit, unless it says otherwise" {
+  plain = search_with("priority", "0")
+  expect plain.new_fee.price == 0 and plain.win_back_fee.price == 0 and plain.revenue_share == 0
+  expect plain.share_window is none and plain.monthly_cap is none
+  expect search_with("new_fee", `"2.50"`).new_fee.price == 2.50
+  expect search_with("win_back_fee", `"0.5"`).win_back_fee.price == 0.50
+  expect search_with("revenue_share", "100").revenue_share == 100
+  expect search_with("share_window", `"7d"`).share_window?.length == 168h
+  expect search_with("monthly_cap", `"0"`).monthly_cap == Amount { price: 0 }
+}
+
+test "a bad fee or cap is refused by its field's name" {
+  field = each("new_fee", "win_back_fee", "monthly_cap")
+  value = each("2.50", "2", "null", `""`, `"-1"`, `"2.501"`, `"1e2"`, `"92233720368547758.08"`)
+  expect complaint(with_term(field, value)).contains(field)
+}
+
+test "a bad share is refused by its field's name" {
+  for value in ["101", "-1", "2.5", `"10"`, "null"] {
+    expect complaint(with_term("revenue_share", value)).contains("revenue_share")
+  }
+
+  for value in ["7", `"7"`, `"-1d"`, "null"] {
+    expect complaint(with_term("share_window", value)).contains("share_window")
+  }
+}
+
+test "an amount is read as a purchase's is" {
+  text = each("", "+", "-")
+    + each("", "0", "02", "92233720368547758", "1_0")
+    + each("", ".", ".07", ".5", ".500", ".501")
+    + each("", "e2", "E-1")
+  log = event_file.parse(
+    "time,user,event,campaign,amount\n1970-01-01,ann,purchase,,{text}"
+  ) catch _ {
+    expect Amount.read(text) is none
+    return
+  }
+
+  expect Amount.read(text) is some(amount) and log == [on(0, :purchase(amount.price))]
+}

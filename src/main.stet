@@ -2,6 +2,7 @@
 import cli
 import io
 import system
+import ./charges
 import ./credit
 import ./event_file { When }
 import ./journey { UnknownCampaign }
@@ -16,6 +17,7 @@ type Command =
   | claims(Options)     // the verdict on each view and click, with its reason
   | turns(Options)      // each user's moves through new, active, dormant and won back
   | purchases(Options)  // the campaign that each purchase is credited to
+  | charges(Options)    // each fee and revenue share, and what's owed on it
 
 data Options {
   policy: cli.File,  // the windows, priorities and inactivity period, in JSON
@@ -32,8 +34,12 @@ type Failure = bad_input(Text) | read_failed(Text) | write_failed(Text)
 
 fn Command.options(self) -> Options {
   match self {
-    :totals(options) | :users(options) | :claims(options) | :turns(options) | :purchases(options) =>
-      options
+    :totals(options)
+      | :users(options)
+      | :claims(options)
+      | :turns(options)
+      | :purchases(options)
+      | :charges(options) => options
   }
 }
 
@@ -68,6 +74,7 @@ fn render(command: Command) -> Text {
     :claims(_) => sheets.claims_sheet(terms, report.users)
     :turns(_) => sheets.turns_sheet(report.users)
     :purchases(_) => sheets.purchases_sheet(report.users)
+    :charges(_) => sheets.charges_sheet(terms, charges.list(terms, report.users))
   }
 
   if options.csv { return sheet.to_csv() }

@@ -139,6 +139,57 @@ test "totals in CSV have no total row" with scenarios {
   )
 }
 
+// Runs a report on files of the test's own.
+fn expect_report(command: Str, terms: Str, rows: Str, lines: Str) {
+  with_example(() => {
+    write_file("policy", terms)
+    write_file("events", header + rows)
+    expect run_command("{command} policy events") == CommandResult { stdout: "{lines}\n" }
+  })
+}
+
+// Each campaign is a name, a network and any more fields, which are written with ' for ".
+fn policy_of(inactivity: Str, campaigns: [(Str, Str, Str)]) -> Text {
+  entries = campaigns.map(((name, network, more)) => {
+    fields = "'network': '{network}', 'click_window': '7d', 'view_window': '1d', {more}"
+    "'{name}': \{{fields.trim_suffix(", ")}}"
+  })
+
+  "\{'inactivity': '{inactivity}', 'campaigns': \{{entries.join(", ")}}}".replace("'", "\"")
+}
+
+const fee_policy = policy_of("10d", [
+  ("a", "Findr", "'new_fee': '2', 'win_back_fee': '0.5'"),
+  ("b", "Reelio", "'new_fee': '9.00', 'win_back_fee': '9.00'"),
+])
+
+const fee_events = """
+  2026-03-30,ann,click,a,
+  2026-03-31,ann,install,,
+  2026-03-31T23:30:00-01:00,ann,session,,
+  2026-03-01,bob,click,a,
+  2026-03-02,bob,install,,
+  2026-03-11,bob,click,b,
+  2026-03-12,bob,view,a,
+  2026-03-12,bob,install,,
+  2026-03-12,bob,session,,
+  2026-03-29,cho,click,a,
+  2026-03-30,cho,install,,
+  2026-03-04,dee,click,b,
+  2026-03-05,dee,session,,
+  2026-03-06,dee,install,,
+  """
+
+test "charges lists waived, due and pending fees" with scenarios {
+  expect_report("charges --at 2026-04-02 --csv", fee_policy, fee_events, """
+    time,user,campaign,network,for,price,owed,status
+    2026-03-12T00:00:00Z,bob,a,Findr,new,2.00,0.00,waived
+    2026-03-12T00:00:00Z,bob,a,Findr,won back,0.50,0.50,due
+    2026-03-30T00:00:00Z,cho,a,Findr,new,2.00,0.00,pending
+    2026-04-01T00:30:00Z,ann,a,Findr,new,2.00,2.00,due
+    """)
+}
+
 // Columns are at least two spaces apart. An empty cell can't be seen, so it's left out.
 fn table_cells(line: Str) -> List<Text> {
   line.split_text("  ").map(cell => Text(cell.trim())).filter(cell => not cell.is_empty())

@@ -80,6 +80,11 @@ pub Policy is Json
 // Unknown fields are refused, since a misspelled priority would move credit unnoticed.
 pub fn parse(source: [u8]) -> Policy { json.decode_strict<Policy>(source) }
 
+// Returns the terms of a campaign that a report names.
+internal fn Policy.terms_of(self, campaign: Str) -> read Campaign {
+  @campaigns.get(campaign) else panic("the report was made with this policy")
+}
+
 // Gives a view or a click its campaign's terms, or returns none if the campaign isn't listed.
 pub fn Policy.ad(self, campaign: Str, kind: AdKind, at: Moment) -> Ad? {
   claim (result is none) == not @campaigns.has(campaign)

@@ -2,6 +2,7 @@
 import csv
 import time
 import unicode { Align }
+import ./charges { Charge, Item }
 import ./contest { Ad, Defeat, Ruling }
 import ./credit { Report, User }
 import ./event_file { When }
@@ -159,7 +160,7 @@ fn claim_rows(policy: Policy, user: User) -> List<List<Text>> {
 // `ahead` is the campaign of the user's front runner, if that's another ad.
 fn claim_cells(policy: Policy, user: Str, ruling: Ruling, ahead: Text?) -> List<Text> {
   ad = ruling.ad
-  terms = policy.campaigns.get(ad.campaign) else panic("the report was made with this policy")
+  terms = policy.terms_of(ad.campaign)
   verdict = if ruling.verdict.is_rejection() {
     "rejected"
   } else if ruling.verdict is :pending {
@@ -199,6 +200,36 @@ fn defeat_text(defeat: Defeat, winner: Str) -> Text {
     :less_recent => "{winner} has a later ad"
     :later_name => "tied with {winner}, whose name sorts first"
     :duplicate => "repeats the ad that won"
+  }
+}
+
+table item_cell(item: Item) -> Str {
+  :new_user => "new"
+  :win_back => "won back"
+}
+
+pub fn charges_sheet(policy: Policy, all: [Charge]) -> Sheet {
+  Sheet {
+    columns: [
+      words("time"),
+      words("user"),
+      words("campaign"),
+      words("network"),
+      words("for"),
+      numbers("price"),
+      numbers("owed"),
+      words("status"),
+    ],
+    rows: all.map(charge => [
+      time_cell(charge.at),
+      charge.user,
+      charge.campaign,
+      policy.terms_of(charge.campaign).network,
+      item_cell(charge.item),
+      "{charge.price}",
+      "{charge.owed}",
+      charge.status.name,
+    ]),
   }
 }
 

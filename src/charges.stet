@@ -1,0 +1,71 @@
+// Works out what each campaign charges for the credit that it took.
+import ./credit { User }
+import ./events { Price }
+import ./journey { Turn }
+import ./policy { Campaign, Policy }
+
+// What a charge is for.
+pub type Item = new_user | win_back
+
+pub type Status = pending | due | waived
+
+pub data Charge {
+  at: Moment,
+  user: Text,
+  campaign: Text,
+  item: Item,
+  earned_at: Moment,  // The time of the install or return that it's for.
+  price: Price,
+  owed: Price,
+  status: Status,
+}
+
+fn Charge.order(self) -> (Moment, Str, Moment) { (@at, @user[..], @earned_at) }
+
+// Lists each charge whose price isn't zero, in order. The users were replayed under this policy.
+pub fn list(policy: Policy, users: [User]) -> List<Charge> {
+  var all = users.flat_map(user => fees(policy, user))
+  all.sort_by(charge => charge.order())
+  all
+}
+
+fn fees(policy: Policy, user: User) -> List<Charge> {
+  turns = user.journey.turns
+  var found = List<Charge>()
+  for i, turn in turns {
+    if fee(policy, user.id, turn, turns.get(i + 1)) is some(charge) { found.push(charge) }
+  }
+
+  found
+}
+
+// `next` is the user's next turn, which settles the fee.
+fn fee(policy: Policy, user: Str, turn: Turn, next: Turn?) -> Charge? {
+  campaign = try turn.credit
+  terms = policy.terms_of(campaign)
+  (item, price) = match turn.stage {
+    :new => (Item.new_user, terms.new_fee.price)
+    :won_back => (Item.win_back, terms.win_back_fee.price)
+    :active | :dormant => return none
+  }
+
+  if price == 0 { return none }
+  status: Status = if next is none {
+    :pending
+  } else if next?.stage == :active {
+    :due
+  } else {
+    :waived
+  }
+
+  Charge {
+    at: next?.at else turn.at,
+    user,
+    campaign,
+    item,
+    earned_at: turn.at,
+    price,
+    owed: if status is :due { price } else { 0 },
+    status,
+  }
+}

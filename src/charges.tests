@@ -1,0 +1,48 @@
+import ./events { Event }
+import ./policy { Amount }
+import ./samples { day, on, sample_policy }
+
+// The sample policy, in which "search" charges 3.00 for a new user and 1.00 for a win-back.
+fn with_fees() -> Policy {
+  var priced = sample_policy()
+  edit search = priced.campaigns.get("search") else panic("the sample has it")
+  search.new_fee = Amount { price: 3 }
+  search.win_back_fee = Amount { price: 1 }
+  priced
+}
+
+// Each charge as of a day, as "day user item price owed status".
+fn summary(terms: Policy, log: [Event], now: Int) -> List<Text> {
+  list(terms, credit.replay(terms, log, day(now)).users).map(charge => {
+    days = (charge.at - day(0)).seconds() / 86_400
+    "{days} {charge.user} {charge.item.name} {charge.price} {charge.owed} {charge.status.name}"
+  })
+}
+
+fn install_on(n: Int, user: Str = "ann") -> List<Event> {
+  [on(n, :click("search"), user), on(n, :install, user)]
+}
+
+test "a fee is pending until the user turns active, and then due" {
+  log = install_on(1) + [on(5, :session)]
+  expect summary(with_fees(), log, 4) == ["1 ann new_user 3.00 0.00 pending"]
+  expect summary(with_fees(), log, each(5, 99)) == ["5 ann new_user 3.00 3.00 due"]
+}
+
+test "a fee is waived for good when the user turns dormant" {
+  log = install_on(1) + [on(40, :session), on(41, :session)]
+  expect summary(with_fees(), log, 30) == ["1 ann new_user 3.00 0.00 pending"]
+  expect summary(with_fees(), log, each(31, 41)) == ["31 ann new_user 3.00 0.00 waived"]
+}
+
+test "fees go by time, then user, then age" {
+  log = install_on(31, "bob") + install_on(1, "bob") + install_on(31) + install_on(2, "cho")
+  expect summary(with_fees(), log, 31) == [
+    "2 cho new_user 3.00 0.00 pending",
+    "31 ann new_user 3.00 0.00 pending",
+    "31 bob new_user 3.00 0.00 waived",
+    "31 bob win_back 1.00 0.00 pending",
+  ]
+}
+
+test "a fee of zero isn't listed" { expect summary(sample_policy(), install_on(1), 1).is_empty() }

@@ -1,11 +1,11 @@
 // Works out what each campaign charges for the credit that it took.
 import ./credit { User }
 import ./events { Price }
-import ./journey { Turn }
+import ./journey { Purchase, Turn }
 import ./policy { Campaign, Policy }
 
 // What a charge is for.
-pub type Item = new_user | win_back
+pub type Item = new_user | win_back | purchase
 
 pub type Status = pending | due | waived
 
@@ -14,17 +14,20 @@ pub data Charge {
   user: Text,
   campaign: Text,
   item: Item,
-  earned_at: Moment,  // The time of the install or return that it's for.
+  earned_at: Moment,  // The time of the install, return or purchase that it's for.
   price: Price,
   owed: Price,
   status: Status,
 }
 
-fn Charge.order(self) -> (Moment, Str, Moment) { (@at, @user[..], @earned_at) }
+// Charges that tie on all of this are equal, so the order of the events can't show through.
+fn Charge.order(self) -> (Moment, Str, Bool, Moment, Price) {
+  (@at, @user[..], @item is :purchase, @earned_at, @price)
+}
 
 // Lists each charge whose price isn't zero, in order. The users were replayed under this policy.
 pub fn list(policy: Policy, users: [User]) -> List<Charge> {
-  var all = users.flat_map(user => fees(policy, user))
+  var all = users.flat_map(user => fees(policy, user) + shares(policy, user))
   all.sort_by(charge => charge.order())
   all
 }
@@ -67,5 +70,33 @@ fn fee(policy: Policy, user: Str, turn: Turn, next: Turn?) -> Charge? {
     price,
     owed: if status is :due { price } else { 0 },
     status,
+  }
+}
+
+fn shares(policy: Policy, user: User) -> List<Charge> {
+  contests = user.journey.turns.filter(turn => turn.stage is :new | :won_back)
+  user.journey.purchases.filter_map(purchase => {
+    // The last contest by the time of the purchase opened the share window.
+    held = contests.partition_point(turn => turn.at <= purchase.at)
+    share(policy, user.id, purchase, (try contests.get(held - 1)).at)
+  })
+}
+
+// `opened` is when the purchase's campaign last took the user's credit.
+fn share(policy: Policy, user: Str, purchase: Purchase, opened: Moment) -> Charge? {
+  campaign = try purchase.credit
+  terms = policy.terms_of(campaign)
+  if terms.share_window is some(window) and purchase.at - opened >= window.length { return none }
+  price: Price = purchase.amount.mul_div(terms.revenue_share, 100, :half_up) else never
+  if price == 0 { return none }
+  Charge {
+    at: purchase.at,
+    user,
+    campaign,
+    item: :purchase,
+    earned_at: purchase.at,
+    price,
+    owed: price,
+    status: :due,
   }
 }

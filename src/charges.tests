@@ -1,5 +1,5 @@
-import ./events { Event }
-import ./policy { Amount }
+import ./events { Event, Money }
+import ./policy { Amount, Percent, Span }
 import ./samples { day, on, sample_policy }
 
 // The sample policy, in which "search" charges 3.00 for a new user and 1.00 for a win-back.
@@ -46,3 +46,37 @@ test "fees go by time, then user, then age" {
 }
 
 test "a fee of zero isn't listed" { expect summary(sample_policy(), install_on(1), 1).is_empty() }
+
+// The sample policy, in which "search" takes a share of purchases.
+fn with_share(percent: Percent, window: Duration? = none) -> Policy {
+  var priced = sample_policy()
+  edit search = priced.campaigns.get("search") else panic("the sample has it")
+  search.revenue_share = percent
+  search.share_window = window.map(length => Span { length })
+  priced
+}
+
+test "a share window closes as an ad's does, and opens again with each win" {
+  log = install_on(1) + install_on(50) + [1, 3, 4, 52, 53].map(n => on(n, :purchase(10)))
+  expect summary(with_share(10, 72h), log, 99) == [
+    "1 ann purchase 1.00 1.00 due",
+    "3 ann purchase 1.00 1.00 due",
+    "52 ann purchase 1.00 1.00 due",
+  ]
+  expect summary(with_share(10, 0s), log, 99).is_empty()
+  expect summary(with_share(10), log, 99).size == 5
+}
+
+test "an endless share stops when the campaign loses the credit" {
+  rival: List<Event> = each([], [on(50, :click("video"))])
+  expect summary(with_share(10), install_on(1) + rival + [on(50, :purchase(10))], 50).is_empty()
+}
+
+test "a share is rounded to the nearest cent, halves up" (amount: Price, percent: Percent) {
+  terms = with_share(percent)
+  for paid in [amount, Money.units(Int.max_value() - amount.units)] {
+    report = credit.replay(terms, install_on(1) + [on(1, :purchase(paid))], day(1))
+    cents = list(terms, report.users).sum(charge => charge.price.units)
+    expect -50 < i128(cents) * 100 - i128(paid.units) * percent <= 50
+  }
+}

@@ -190,6 +190,32 @@ test "charges lists waived, due and pending fees" with scenarios {
     """)
 }
 
+test "charges lists rounded shares, inside their windows" with scenarios {
+  expect_report(
+    "charges --csv",
+    policy_of("10d", [("a", "Findr", "'revenue_share': 10, 'share_window': '5d'")]),
+    """
+      2026-03-01,ann,click,a,
+      2026-03-03,ann,install,,
+      2026-03-03,ann,purchase,,0.25
+      2026-03-03,ann,purchase,,0.05
+      2026-03-04,ann,purchase,,0.04
+      2026-03-07T23:59:59Z,ann,purchase,,10.00
+      2026-03-08,ann,purchase,,50.00
+      2026-03-20,ann,click,a,
+      2026-03-21,ann,purchase,,20.00
+      2026-04-10,ann,purchase,,30.00
+      """,
+    """
+      time,user,campaign,network,for,price,owed,status
+      2026-03-03T00:00:00Z,ann,a,Findr,purchase,0.01,0.01,due
+      2026-03-03T00:00:00Z,ann,a,Findr,purchase,0.03,0.03,due
+      2026-03-07T23:59:59Z,ann,a,Findr,purchase,1.00,1.00,due
+      2026-03-21T00:00:00Z,ann,a,Findr,purchase,2.00,2.00,due
+      """,
+  )
+}
+
 // Columns are at least two spaces apart. An empty cell can't be seen, so it's left out.
 fn table_cells(line: Str) -> List<Text> {
   line.split_text("  ").map(cell => Text(cell.trim())).filter(cell => not cell.is_empty())

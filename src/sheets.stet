@@ -206,6 +206,7 @@ fn defeat_text(defeat: Defeat, winner: Str) -> Text {
 table item_cell(item: Item) -> Str {
   :new_user => "new"
   :win_back => "won back"
+  :purchase => "purchase"
 }
 
 pub fn charges_sheet(policy: Policy, all: [Charge]) -> Sheet {

@@ -2,12 +2,13 @@
 import ./credit { User }
 import ./events { Price }
 import ./journey { Purchase, Turn }
+import ./months { Month }
 import ./policy { Campaign, Policy }
 
 // What a charge is for.
 pub type Item = new_user | win_back | purchase
 
-pub type Status = pending | due | waived
+pub type Status = pending | due | waived | capped
 
 pub data Charge {
   at: Moment,
@@ -20,6 +21,8 @@ pub data Charge {
   status: Status,
 }
 
+pub data OwedTooLarge {}
+
 // Charges that tie on all of this are equal, so the order of the events can't show through.
 fn Charge.order(self) -> (Moment, Str, Bool, Moment, Price) {
   (@at, @user[..], @item is :purchase, @earned_at, @price)
@@ -29,7 +32,27 @@ fn Charge.order(self) -> (Moment, Str, Bool, Moment, Price) {
 pub fn list(policy: Policy, users: [User]) -> List<Charge> {
   var all = users.flat_map(user => fees(policy, user) + shares(policy, user))
   all.sort_by(charge => charge.order())
-  all
+  apply_caps(policy, all)
+}
+
+// Each due charge in turn uses up what's left of its campaign's cap for its month.
+fn apply_caps(policy: Policy, ordered: [Charge]) -> List<Charge> {
+  var capped = List<Charge>(), spent = Map<(Text, Month), Price>(), total: Price = 0
+  for charge in ordered {
+    account = (charge.campaign, Month.containing(charge.at))
+    used = spent.get(account) else 0
+    cap = policy.terms_of(charge.campaign).monthly_cap
+    owed: Price = if cap is some(most) { min(charge.owed, most.price - used) } else { charge.owed }
+    total = total.checked_add(owed) else fail OwedTooLarge {}
+    spent[account] = used + owed
+    capped.push(Charge {
+      ..charge,
+      owed,
+      status: if owed < charge.owed { :capped } else { charge.status },
+    })
+  }
+
+  capped
 }
 
 fn fees(policy: Policy, user: User) -> List<Charge> {

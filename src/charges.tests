@@ -80,3 +80,43 @@ test "a share is rounded to the nearest cent, halves up" (amount: Price, percent
     expect -50 < i128(cents) * 100 - i128(paid.units) * percent <= 50
   }
 }
+
+fn with_cap(fee_price: Price, cap: Price?) -> Policy {
+  var priced = sample_policy()
+  edit search = priced.campaigns.get("search") else panic("the sample has it")
+  search.new_fee = Amount { price: fee_price }
+  search.monthly_cap = cap.map(price => Amount { price })
+  priced
+}
+
+fn active_on(n: Int, user: Str) -> List<Event> { install_on(n, user) + [on(n, :session, user)] }
+
+test "only due charges use up a cap, and each month has its own" {
+  log = install_on(0)
+    + install_on(20, "bob")
+    + active_on(30, "cho")
+    + active_on(30, "dee")
+    + active_on(30, "eve")
+    + active_on(31, "fay")
+  expect summary(with_cap(3, 4), log, 31) == [
+    "20 bob new_user 3.00 0.00 pending",
+    "30 ann new_user 3.00 0.00 waived",
+    "30 cho new_user 3.00 3.00 due",
+    "30 dee new_user 3.00 1.00 capped",
+    "30 eve new_user 3.00 0.00 capped",
+    "31 fay new_user 3.00 3.00 due",
+  ]
+}
+
+test "a cap of zero caps every due charge, and no other" {
+  expect summary(with_cap(3, 0), install_on(0) + active_on(0, "bob"), 0)
+    == ["0 ann new_user 3.00 0.00 pending", "0 bob new_user 3.00 0.00 capped"]
+}
+
+test "only what's owed has to fit in 64 bits" {
+  most = Money.units(Int.max_value())
+  log = active_on(0, "ann") + active_on(0, "bob") + install_on(0, "cho") + active_on(365, "dee")
+  expect summary(with_cap(most, most), log, 364).size == 3
+  expect summary(with_cap(most, most), log, 365) fails OwedTooLarge {}
+  expect summary(with_cap(most, none), log, 0) fails OwedTooLarge {}
+}

@@ -2,12 +2,12 @@
 import cli
 import io
 import system
-import ./charges
-import ./credit
+import ./charges { OwedTooLarge }
+import ./credit { Report }
 import ./event_file { When }
 import ./journey { UnknownCampaign }
-import ./policy
-import ./sheets
+import ./policy { Policy }
+import ./sheets { Sheet }
 import ./totals { RevenueTooLarge }
 
 // Says which campaign gets credit for each app user, and why the others don't.
@@ -47,6 +47,17 @@ fn read_text(file: cli.File) -> Text {
   io.read_text(file.path()) catch e { fail Failure.read_failed("{e}") }
 }
 
+fn sheet_for(command: Command, terms: Policy, report: Report) -> Sheet {
+  match command {
+    :totals(_) => sheets.totals_sheet(terms, report)
+    :users(_) => sheets.users_sheet(report.users)
+    :claims(_) => sheets.claims_sheet(terms, report.users)
+    :turns(_) => sheets.turns_sheet(report.users)
+    :purchases(_) => sheets.purchases_sheet(report.users)
+    :charges(_) => sheets.charges_sheet(terms, charges.list(terms, report.users))
+  }
+}
+
 fn render(command: Command) -> Text {
   options = command.options()
   (policy_text, events_text) = (read_text(options.policy), read_text(options.events))
@@ -61,20 +72,12 @@ fn render(command: Command) -> Text {
   as_of = options.at?.moment
     else log.max_by(event => event.at)?.at
     else fail Failure.bad_input("events: there are none, so give a time with --at")
-  report = credit.replay(terms, log, as_of) catch e {
+  sheet = sheet_for(command, terms, credit.replay(terms, log, as_of)) catch e {
     fail Failure.bad_input(match e {
       UnknownCampaign(unknown) => "events: the policy has no campaign named \"{unknown.name}\""
       RevenueTooLarge(_) => "events: the purchases add up to more than can be counted"
+      OwedTooLarge(_) => "the charges add up to more than can be counted"
     })
-  }
-
-  sheet = match command {
-    :totals(_) => sheets.totals_sheet(terms, report)
-    :users(_) => sheets.users_sheet(report.users)
-    :claims(_) => sheets.claims_sheet(terms, report.users)
-    :turns(_) => sheets.turns_sheet(report.users)
-    :purchases(_) => sheets.purchases_sheet(report.users)
-    :charges(_) => sheets.charges_sheet(terms, charges.list(terms, report.users))
   }
 
   if options.csv { return sheet.to_csv() }

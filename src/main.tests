@@ -216,6 +216,55 @@ test "charges lists rounded shares, inside their windows" with scenarios {
   )
 }
 
+test "charges use up each campaign's cap in order" with scenarios {
+  expect_report(
+    "charges --csv",
+    policy_of("30d", [
+      ("a", "Findr", "'new_fee': '2.00', 'revenue_share': 50, 'monthly_cap': '5.00'"),
+      ("b", "Findr", "'new_fee': '2.00', 'monthly_cap': '2.00'"),
+    ]),
+    """
+      2026-03-01,cho,click,a,
+      2026-03-01,cho,install,,
+      2026-03-05,cho,session,,
+      2026-03-02,bob,click,a,
+      2026-03-02,bob,install,,
+      2026-03-05,bob,purchase,,6.00
+      2026-03-05,bob,purchase,,1.00
+      2026-03-03,ann,click,a,
+      2026-03-03,ann,install,,
+      2026-03-05,ann,session,,
+      2026-03-06,dee,click,b,
+      2026-03-06,dee,install,,
+      2026-03-07,dee,install,,
+      2026-04-01,ann,purchase,,4.00
+      """,
+    """
+      time,user,campaign,network,for,price,owed,status
+      2026-03-05T00:00:00Z,ann,a,Findr,new,2.00,2.00,due
+      2026-03-05T00:00:00Z,bob,a,Findr,new,2.00,2.00,due
+      2026-03-05T00:00:00Z,bob,a,Findr,purchase,0.50,0.50,due
+      2026-03-05T00:00:00Z,bob,a,Findr,purchase,3.00,0.50,capped
+      2026-03-05T00:00:00Z,cho,a,Findr,new,2.00,0.00,capped
+      2026-03-07T00:00:00Z,dee,b,Findr,new,2.00,2.00,due
+      2026-04-01T00:00:00Z,ann,a,Findr,purchase,2.00,2.00,due
+      """,
+  )
+}
+
+test "a total owed that doesn't fit stops only the reports that show it" with scenarios {
+  with_example(() => {
+    fees = "'new_fee': '92233720368547758.07', 'win_back_fee': '0.01'"
+    write_file("policy", policy_of("10d", [("a", "Findr", fees), ("b", "Reelio", "")]))
+    write_file("events", header + fee_events)
+    expect run_command("totals policy events").exit_code == 0
+    expect run_command("charges policy events") == CommandResult {
+      exit_code: 1,
+      stderr: "credit: the charges add up to more than can be counted\n",
+    }
+  })
+}
+
 // Columns are at least two spaces apart. An empty cell can't be seen, so it's left out.
 fn table_cells(line: Str) -> List<Text> {
   line.split_text("  ").map(cell => Text(cell.trim())).filter(cell => not cell.is_empty())

@@ -8,6 +8,7 @@ import ./event_file { When }
 import ./journey { UnknownCampaign }
 import ./policy { Policy }
 import ./sheets { Sheet }
+import ./statement
 import ./totals { RevenueTooLarge }
 
 // Says which campaign gets credit for each app user, and why the others don't.
@@ -18,6 +19,7 @@ type Command =
   | turns(Options)      // each user's moves through new, active, dormant and won back
   | purchases(Options)  // the campaign that each purchase is credited to
   | charges(Options)    // each fee and revenue share, and what's owed on it
+  | statement(Options)  // what each network claimed, won and is owed, month by month
 
 data Options {
   policy: cli.File,  // the windows, priorities and inactivity period, in JSON
@@ -39,7 +41,8 @@ fn Command.options(self) -> Options {
       | :claims(options)
       | :turns(options)
       | :purchases(options)
-      | :charges(options) => options
+      | :charges(options)
+      | :statement(options) => options
   }
 }
 
@@ -55,6 +58,7 @@ fn sheet_for(command: Command, terms: Policy, report: Report) -> Sheet {
     :turns(_) => sheets.turns_sheet(report.users)
     :purchases(_) => sheets.purchases_sheet(report.users)
     :charges(_) => sheets.charges_sheet(terms, charges.list(terms, report.users))
+    :statement(_) => sheets.statement_sheet(statement.draw_up(terms, report.users))
   }
 }
 
@@ -66,6 +70,11 @@ fn render(command: Command) -> Text {
     if terms.campaigns.has(label) {
       fail Failure.bad_input("policy: a campaign can't be named {label}")
     }
+  }
+
+  if command is :statement(_)
+      and terms.campaigns.any((_, each) => each.network == sheets.no_campaign) {
+    fail Failure.bad_input("policy: a network can't be named {sheets.no_campaign}")
   }
 
   log = event_file.parse(events_text) catch e { fail Failure.bad_input("events: {e}") }

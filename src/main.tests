@@ -258,9 +258,119 @@ test "a total owed that doesn't fit stops only the reports that show it" with sc
     write_file("policy", policy_of("10d", [("a", "Findr", fees), ("b", "Reelio", "")]))
     write_file("events", header + fee_events)
     expect run_command("totals policy events").exit_code == 0
-    expect run_command("charges policy events") == CommandResult {
+    expect run_command("{each("charges", "statement")} policy events") == CommandResult {
       exit_code: 1,
       stderr: "credit: the charges add up to more than can be counted\n",
+    }
+  })
+}
+
+const rival_policy = policy_of("30d", [
+  ("search", "Findr", "'new_fee': '3.00'"),
+  ("feed", "Chatter", "'new_fee': '2.50', 'revenue_share': 10"),
+  ("stories", "Chatter", ""),
+  (
+    "back",
+    "Reelio",
+    "'win_back_fee': '1.00', 'revenue_share': 20, 'share_window': '7d', 'monthly_cap': '4.00'",
+  ),
+])
+
+const rival_events = """
+  2026-03-01T09:00:00Z,ann,click,search,
+  2026-03-02T10:00:00Z,ann,click,stories,
+  2026-03-02T18:30:00Z,ann,click,feed,
+  2026-03-03T08:00:00Z,ann,view,back,
+  2026-03-03T08:05:00Z,ann,install,,
+  2026-03-04T12:00:00Z,ann,purchase,,4.99
+  2026-04-20T19:00:00Z,ann,click,back,
+  2026-04-20T19:02:00Z,ann,install,,
+  2026-04-21T07:45:00Z,ann,purchase,,19.99
+  2026-03-01T11:00:00Z,bob,click,search,
+  2026-03-10T11:00:00Z,bob,install,,
+  2026-03-11T20:00:00Z,bob,purchase,,2.50
+  """
+
+test "a statement counts every network's claim, and owes only the winner" with scenarios {
+  expect_report("statement", rival_policy, rival_events, """
+    As of 2026-04-21T07:45:00Z
+
+    month    network  claimed  new  won back  revenue  owed
+    2026-03  Chatter        1    1         0     4.99  3.00
+    2026-03  Findr          1    0         0     0.00  0.00
+    2026-03  Reelio         1    0         0     0.00  0.00
+    2026-03  (none)         0    1         0     2.50  0.00
+    2026-04  Reelio         1    0         1    19.99  4.00
+    (all)                   4    2         1    27.48  7.00
+    """)
+}
+
+test "the charges behind that statement" with scenarios {
+  expect_report("charges", rival_policy, rival_events, """
+    As of 2026-04-21T07:45:00Z
+
+    time                  user  campaign  network  for       price  owed  status
+    2026-03-04T12:00:00Z  ann   feed      Chatter  new        2.50  2.50  due
+    2026-03-04T12:00:00Z  ann   feed      Chatter  purchase   0.50  0.50  due
+    2026-04-21T07:45:00Z  ann   back      Reelio   won back   1.00  1.00  due
+    2026-04-21T07:45:00Z  ann   back      Reelio   purchase   4.00  3.00  capped
+    """)
+}
+
+test "the totals behind that statement" with scenarios {
+  expect_report("totals", rival_policy, rival_events, """
+    As of 2026-04-21T07:45:00Z
+
+    campaign  network  new  won back  users held  rejected ads  purchases  revenue
+    search    Findr      0         0           0             2          0     0.00
+    feed      Chatter    1         0           0             0          1     4.99
+    stories   Chatter    0         0           0             1          0     0.00
+    back      Reelio     0         1           1             1          1    19.99
+    (none)               1         0           1             0          1     2.50
+    (all)                2         1           2             4          3    27.48
+    """)
+}
+
+test "a fee is owed in the month when it falls due" with scenarios {
+  expect_report("statement --at 2026-06-01 --csv", fee_policy, fee_events, """
+    month,network,claimed,new,won back,revenue,owed
+    2026-03,Findr,4,3,1,0.00,0.50
+    2026-04,Findr,0,0,0,0.00,2.00
+    """)
+}
+
+test "an empty statement still has its row of sums" with scenarios {
+  expect_report(
+    "statement",
+    fee_policy,
+    "2026-03-01,ann,purchase,,0",
+    """
+      As of 2026-03-01T00:00:00Z
+
+      month  network  claimed  new  won back  revenue  owed
+      (all)                 0    0         0     0.00  0.00
+      """,
+  )
+}
+
+test "only the statement refuses a network named (none)" with scenarios {
+  with_example(() => {
+    write_file("policy", example_policy.replace("Findr", "(none)"))
+    expect run_command("{each("totals", "charges")} policy events").exit_code == 0
+    expect run_command("statement policy events")
+      == CommandResult { exit_code: 1, stderr: "credit: policy: a network can't be named (none)\n" }
+    write_file("policy", example_policy.replace("Findr", "(all)"))
+    expect run_command("statement policy events").exit_code == 0
+  })
+}
+
+test "a bad term exits with 1, and is named" with scenarios {
+  with_example(() => {
+    write_file("policy", policy_of("30d", [("a", "Findr", "'revenue_share': 101")]))
+    write_file("events", header + "2026-03-01,ann,install,,\n")
+    expect run_command("statement policy events") == CommandResult {
+      exit_code: 1,
+      stderr: "credit: policy: \"campaigns.*.revenue_share\": must be 0 to 100\n",
     }
   })
 }

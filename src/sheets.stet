@@ -8,6 +8,7 @@ import ./credit { Report, User }
 import ./event_file { When }
 import ./journey { Journey, Stage }
 import ./policy { Policy, Span }
+import ./statement { Figures, Statement }
 import ./totals { Total }
 
 type Column { heading: Text, align: Align }
@@ -17,7 +18,7 @@ pub type Sheet { columns: List<Column>, rows: List<List<Text>>, total_row: List<
 fn words(heading: Str) -> Column { Column { heading, align: :left } }
 fn numbers(heading: Str) -> Column { Column { heading, align: :right } }
 
-const no_campaign: Str = "(none)"
+pub const no_campaign: Str = "(none)"
 const all_campaigns: Str = "(all)"
 
 // A campaign with one of these names couldn't be told from the row that has it as a label.
@@ -232,6 +233,36 @@ pub fn charges_sheet(policy: Policy, all: [Charge]) -> Sheet {
       charge.status.name,
     ]),
   }
+}
+
+pub fn statement_sheet(monthly: Statement) -> Sheet {
+  Sheet {
+    columns: [
+      words("month"),
+      words("network"),
+      numbers("claimed"),
+      numbers("new"),
+      numbers("won back"),
+      numbers("revenue"),
+      numbers("owed"),
+    ],
+    rows: monthly.lines.map(
+      line => figure_cells("{line.month}", credit_cell(line.network), line.figures)
+    ),
+    total_row: figure_cells(all_campaigns, "", monthly.overall),
+  }
+}
+
+fn figure_cells(month: Str, network: Str, figures: Figures) -> List<Text> {
+  [
+    month,
+    network,
+    "{figures.claimed}",
+    "{figures.new_users}",
+    "{figures.win_backs}",
+    "{figures.revenue}",
+    "{figures.owed}",
+  ]
 }
 
 pub fn Sheet.to_table(take self) -> Text {

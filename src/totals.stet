@@ -164,6 +164,6 @@ fn Total.plus(self, more: Total) -> Total {
   }
 }
 
-fn add_counts(a: Int, b: Int) -> Int {
+internal fn add_counts(a: Int, b: Int) -> Int {
   a.checked_add(b) else panic("no count is more than the number of events")
 }

@@ -1,0 +1,98 @@
+// Adds up what each network claimed, won and is owed, month by month.
+import ./charges { Charge, OwedTooLarge }
+import ./contest { Ruling }
+import ./credit { User }
+import ./events { Price }
+import ./journey { Journey, Turn }
+import ./months { Month }
+import ./policy { Policy }
+import ./totals { RevenueTooLarge, add_counts }
+
+pub data Figures {
+  claimed: Int = 0,  // The first installs and returns at which it had an eligible ad.
+  new_users: Int = 0,
+  win_backs: Int = 0,
+  revenue: Price = 0,
+  owed: Price = 0,
+}
+
+// A network of none stands for what no campaign was credited with.
+pub data Line { month: Month, network: Text?, figures: Figures }
+
+// The lines go by month, and then by network with none last. No line is all zeros.
+pub data Statement { lines: List<Line>, overall: Figures }
+
+fn Line.order(self) -> (Month, Bool, Str) {
+  if @network is some(name) { (@month, false, name[..]) } else { (@month, true, "") }
+}
+
+// The users were replayed under this policy.
+pub fn draw_up(policy: Policy, users: [User]) -> Statement {
+  debts = charges.list(policy, users)
+    .map(charge => entry(policy, charge.at, charge.campaign, Figures { owed: charge.owed }))
+  add_up(users.flat_map(user => entries_for(policy, user.journey)) + debts)
+}
+
+// An entry is a line for a single turn, purchase, claim or charge.
+fn entry(policy: Policy, at: Moment, credit: Text?, figures: Figures) -> Line {
+  Line {
+    month: Month.containing(at),
+    network: credit.map(campaign => policy.terms_of(campaign).network),
+    figures,
+  }
+}
+
+fn entries_for(policy: Policy, user: Journey) -> List<Line> {
+  turns = user.turns.map(turn => entry(policy, turn.at, turn.credit, Figures {
+    new_users: Int(turn.stage is :new),
+    win_backs: Int(turn.stage is :won_back),
+  }))
+
+  purchases = user.purchases.map(purchase => entry(policy, purchase.at, purchase.credit, Figures {
+    revenue: purchase.amount,
+  }))
+
+  turns + purchases + claim_entries(policy, user.rulings())
+}
+
+// A network claims a turn once, however many eligible ads it had there.
+fn claim_entries(policy: Policy, rulings: [Ruling]) -> List<Line> {
+  var claims = Set<(Moment, Text)>()
+  for ruling in rulings {
+    if ruling.verdict is :won(turn) | :beaten(turn, _, _) {
+      claims.add((turn, policy.terms_of(ruling.ad.campaign).network))
+    }
+  }
+
+  claims.keys().map(((turn, network)) => Line {
+    month: Month.containing(turn),
+    network,
+    figures: Figures { claimed: 1 },
+  })
+}
+
+fn add_up(entries: [Line]) -> Statement {
+  var sums = Map<(Month, Text?), Figures>(), overall = Figures {}
+  for each in entries {
+    key = (each.month, each.network)
+    overall = overall.plus(each.figures)
+    sums[key] = (sums.get(key) else Figures {}).plus(each.figures)
+  }
+
+  lines =
+    sums.entry_list().map(sum => Line { month: sum.key.0, network: sum.key.1, figures: sum.value })
+  Statement {
+    lines: lines.filter(line => line.figures != Figures {}).sorted_by(line => line.order()),
+    overall,
+  }
+}
+
+fn Figures.plus(self, more: Figures) -> Figures {
+  Figures {
+    claimed: add_counts(@claimed, more.claimed),
+    new_users: add_counts(@new_users, more.new_users),
+    win_backs: add_counts(@win_backs, more.win_backs),
+    revenue: @revenue.checked_add(more.revenue) else fail RevenueTooLarge {},
+    owed: @owed.checked_add(more.owed) else fail OwedTooLarge {},
+  }
+}

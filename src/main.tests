@@ -396,11 +396,12 @@ test "every report prints what the model says" (drawn: Rules, seed: u32, early: 
     for report in ReportName.all {
       sheet = run_command("{report.name} {options} --csv")
       expect sheet.exit_code == 0
-      expect csv.rows(sheet.stdout, ',')[1..] == expected_rows(report, models, is_table: false)
+      expect csv.rows(sheet.stdout, ',')[1..]
+        == expected_rows(report, rules, models, is_table: false)
 
       lines = run_command("{report.name} {options}").stdout.lines().map(table_cells)
       expect lines[0] == ["As of {as_of}"] and lines[2] == csv.rows(sheet.stdout, ',')[0]
-      expect lines[3..] == expected_rows(report, models, is_table: true)
+      expect lines[3..] == expected_rows(report, rules, models, is_table: true)
         .map(row => row.filter(cell => not cell.is_empty()))
     }
   })

@@ -5,7 +5,7 @@ import ./contest { Verdict }
 import ./credit { Report }
 import ./events { Action, Event, Money, Price }
 import ./journey { Stage, Turn }
-import ./policy { Campaign, Policy, Span }
+import ./policy { Amount, Campaign, Percent, Policy, Span }
 import ./totals { Total }
 
 // The ranges are small, so that ties and the ends of windows come up often.
@@ -19,6 +19,7 @@ pub type Kind = view | click | install | session | purchase
 
 // How long a tick is. The model's own times are all in microseconds.
 pub table Scale  | micros: Int {
+  five_days      | 432_000_000_000
   day            | 86_400_000_000
   ninety_minutes | 5_400_000_000
   second         | 1_000_000
@@ -33,7 +34,19 @@ pub table Era  | micros: Int {
   far_future   | 253_390_000_000_000_000
 }
 
-pub data Terms { click_ticks: Ticks, view_ticks: Ticks, priority: Priority }
+// The fees and the cap are in cents. Campaigns may share a network.
+pub data Terms {
+  click_ticks: Ticks,
+  view_ticks: Ticks,
+  priority: Priority,
+  network: Name,
+  new_fee: u8,
+  win_back_fee: u8,
+  percent: Percent,
+  share_ticks: Ticks?,
+  cap: u8?,
+}
+
 pub data Rules { inactivity: Inactivity, terms: [Terms; 3], scale: Scale, era: Era }
 pub data Row { at: Int, person: Person, kind: Kind, campaign: Name, cents: u8 }
 data RowOnTick { tick: Tick, person: Person, kind: Kind, campaign: Name, cents: u8 }
@@ -41,6 +54,8 @@ data RowOnTick { tick: Tick, person: Person, kind: Kind, campaign: Name, cents: 
 pub fn moment(micros: Int) -> Moment { Moment.epoch() + 1us * micros }
 
 pub fn Rules.time_of(self, tick: Int) -> Int { @era.micros + tick * @scale.micros }
+
+pub fn Rules.network(self, campaign: Name) -> Text { "net-{@terms[Int(campaign)].network.name}" }
 
 fn Rules.period(self) -> Int { @inactivity * @scale.micros }
 
@@ -92,12 +107,13 @@ fn Model.rank(self, ad: Row) -> (Bool, Int, Int, Int) {
   (ad.kind is :click, @rules.terms[Int(ad.campaign)].priority, ad.at, -Int(ad.campaign))
 }
 
-fn Model.winner(self, at: Int) -> Row? {
+pub fn Model.eligible_ads(self, at: Int) -> List<Row> {
+  @rows.filter(ad => ad.is_ad() and @is_away(ad.at) and @next_use(ad.at) == at and @is_open(ad, at))
+}
+
+pub fn Model.winner(self, at: Int) -> Row? {
   if @arrival(at) == :active { return none }
-  eligible = @rows.filter(
-    ad => ad.is_ad() and @is_away(ad.at) and @next_use(ad.at) == at and @is_open(ad, at)
-  )
-  eligible.max_by(ad => @rank(ad))
+  @eligible_ads(at).max_by(ad => @rank(ad))
 }
 
 pub fn Model.credit_at(self, at: Int) -> Text? {
@@ -191,16 +207,23 @@ pub fn expected_total(models: [Model], credit: Text?) -> Total {
 
 fn Rules.span(self, ticks: Int) -> Span { Span { length: 1us * (ticks * @scale.micros) } }
 
+fn amount_of(cents: u8) -> Amount { Amount { price: Money.units(cents) } }
+
 pub fn Rules.policy(self) -> Policy {
   campaigns = Map.of(Name.all, name => {
     terms = @terms[Int(name)]
     (
       Text(name.name),
       Campaign {
-        network: "n",
+        network: @network(name),
         click_window: @span(terms.click_ticks),
         view_window: @span(terms.view_ticks),
         priority: terms.priority,
+        new_fee: amount_of(terms.new_fee),
+        win_back_fee: amount_of(terms.win_back_fee),
+        revenue_share: terms.percent,
+        share_window: terms.share_ticks.map(ticks => @span(ticks)),
+        monthly_cap: terms.cap.map(amount_of),
       },
     )
   })

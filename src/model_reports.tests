@@ -2,15 +2,14 @@
 import time
 import ./contest { Verdict }
 import ./model { Model, Name, Row, Rules, expected_total, moment }
+import ./model_charges
 import ./totals { Total }
 
-pub type ReportName = totals | users | claims | turns | purchases
+pub type ReportName = totals | users | claims | turns | purchases | charges | statement
 
 pub fn time_text(at: Moment) -> Text { time.Timestamp.of(at).text() }
 
 fn money_text(cents: Int) -> Text { "{cents / 100}.{(cents % 100).zero_pad(2)}" }
-
-fn network(campaign: Name) -> Text { "net-{campaign.name}" }
 
 // It isn't alphabetical, since totals are listed in the policy's order and ties aren't settled by
 // it.
@@ -20,8 +19,13 @@ pub fn policy_file(rules: Rules) -> Text {
   seconds = rules.scale.micros / 1_000_000
   campaigns = policy_order.map(name => {
     terms = rules.terms[Int(name)]
+    window = terms.share_ticks.map(ticks => "\"share_window\": \"{ticks * seconds}s\",") else ""
+    cap = terms.cap.map(cents => "\"monthly_cap\": \"{money_text(cents)}\",") else ""
     """
-      "{name.name}": \{"network": "{network(name)}", "priority": {terms.priority},
+      "{name.name}": \{"network": "{rules.network(name)}", "priority": {terms.priority},
+        "new_fee": "{money_text(terms.new_fee)}",
+        "win_back_fee": "{money_text(terms.win_back_fee)}",
+        "revenue_share": {terms.percent}, {window} {cap}
         "click_window": "{terms.click_ticks * seconds}s",
         "view_window": "{terms.view_ticks * seconds}s"}
       """
@@ -48,9 +52,14 @@ pub fn events_file(rows: [Row]) -> Text {
 }
 
 // Returns the cells below the headings. Only a table has the row for all campaigns.
-pub fn expected_rows(report: ReportName, models: [Model], is_table: Bool) -> List<List<Text>> {
+pub fn expected_rows(
+  report: ReportName,
+  rules: Rules,
+  models: [Model],
+  is_table: Bool,
+) -> List<List<Text>> {
   match report {
-    :totals => total_rows(models, is_table)
+    :totals => total_rows(rules, models, is_table)
     :users => models.map(user_row)
     :claims => models.flat_map(claim_rows)
     :turns => models.flat_map(user => user.turns().map(turn => [
@@ -67,14 +76,38 @@ pub fn expected_rows(report: ReportName, models: [Model], is_table: Bool) -> Lis
         user.credit_at(row.at) else "(none)",
       ])
     )
+    :charges => model_charges.expected_charges(rules, models).map(bill => [
+      time_text(bill.at),
+      bill.user,
+      bill.campaign.name,
+      rules.network(bill.campaign),
+      bill.item,
+      money_text(bill.price),
+      money_text(bill.owed),
+      bill.status,
+    ])
+    :statement => statement_rows(rules, models, is_table)
   }
 }
 
-fn total_rows(models: [Model], is_table: Bool) -> List<List<Text>> {
+fn statement_rows(rules: Rules, models: [Model], is_table: Bool) -> List<List<Text>> {
+  months = model_charges.expected_statement(rules, models)
+  var rows = months.map(row => statement_row(row.month, row.network else "(none)", row.figures))
+  sums = List.filled_by(5, i => months.sum(row => row.figures[i]))
+  if is_table { rows.push(statement_row("(all)", "", sums)) }
+  rows
+}
+
+fn statement_row(month: Str, network: Str, figures: [Int]) -> List<Text> {
+  labels: List<Text> = [month, network]
+  labels + figures[..3].map(count => "{count}") + figures[3..].map(money_text)
+}
+
+fn total_rows(rules: Rules, models: [Model], is_table: Bool) -> List<List<Text>> {
   var rows = List<List<Text>>(), all = List<Total>()
   for name in policy_order {
     all.push(expected_total(models, name.name))
-    rows.push(total_row(name.name, network(name), all.last_items(1)))
+    rows.push(total_row(name.name, rules.network(name), all.last_items(1)))
   }
 
   all.push(expected_total(models, none))
@@ -123,7 +156,7 @@ fn claim_rows(user: Model) -> List<List<Text>> {
       time_text(moment(ad.at)),
       ad.kind.name,
       ad.campaign.name,
-      network(ad.campaign),
+      user.rules.network(ad.campaign),
       match verdict {
         :won(_) => "won"
         :pending => "pending"

@@ -1,0 +1,98 @@
+import random
+import time
+import ./model { Row, Rules, moment, ragged_rows, replay_rows }
+import ./model_charges { MonthRow }
+
+// Sixteen ticks then take in three or four months, or the microseconds around one month's end.
+fn across_months(drawn: Rules) -> List<Rules> {
+  [Rules { ..drawn, scale: :five_days }, Rules { ..drawn, scale: :microsecond, era: :before_epoch }]
+}
+
+fn statement_at(rules: Rules, rows: [Row], now: Int) -> Statement {
+  draw_up(rules.policy(), replay_rows(rules, rows, now).users)
+}
+
+fn charges_at(rules: Rules, rows: [Row], now: Int) -> List<Charge> {
+  charges.list(rules.policy(), replay_rows(rules, rows, now).users)
+}
+
+// Has more purchases than the model's rows usually do, so that shares tie and caps fill.
+fn spending_rows(rules: Rules, seed: u32) -> List<Row> {
+  rows = ragged_rows(rules, seed)
+  rows + rows
+    .filter(row => not row.is_ad() and row.cents % 2 == 0)
+    .map(row => Row { ..row, kind: :purchase, cents: 255 - row.cents })
+}
+
+test "the charges and the statement agree with the model" (drawn: Rules, seed: u32) {
+  for rules in across_months(drawn) {
+    (rows, now) = (spending_rows(rules, seed), rules.time_of(15))
+    models = model.models_of(rules, rows, now)
+    expect charges_at(rules, rows, now).map(
+      each => (
+        each.at,
+        each.user,
+        each.campaign,
+        each.price.units,
+        each.owed.units,
+        Text(each.status.name),
+      )
+    )
+      == model_charges.expected_charges(rules, models).map(
+        each => (each.at, each.user, Text(each.campaign.name), each.price, each.owed, each.status)
+      )
+    expect statement_at(rules, rows, now).lines.map(in_cents)
+      == model_charges.expected_statement(rules, models)
+  }
+}
+
+fn in_cents(line: Line) -> MonthRow {
+  Figures { claimed, new_users, win_backs, revenue, owed } = line.figures
+  MonthRow {
+    month: line.month.text(),
+    network: line.network,
+    figures: [claimed, new_users, win_backs, revenue.units, owed.units],
+  }
+}
+
+test "later events and a later report leave a month that's over alone" (
+  drawn: Rules,
+  seed: u32,
+  other_seed: u32,
+) {
+  for rules in across_months(drawn) {
+    for tick in [7, 15] {
+      start = time.date(moment(rules.time_of(tick))).with_day(1).start_of_day()
+      past = spending_rows(rules, seed).filter(row => row.at < start.micros())
+      future = spending_rows(rules, other_seed).filter(row => row.at >= start.micros())
+      closed = statement_at(rules, past, start.micros() - 1).lines
+      for now in [start.micros(), rules.time_of(20)] {
+        lines = statement_at(rules, future + past, now).lines
+        expect lines.filter(line => line.month < Month.containing(start)) == closed
+      }
+    }
+  }
+}
+
+test "the order of the events changes no charge or line" (drawn: Rules, seed: u32) {
+  for rules in across_months(drawn) {
+    (rows, now) = (spending_rows(rules, seed), rules.time_of(15))
+    var shuffled = copy rows, rng = random.new(seed)
+    rng.shuffle(edit shuffled)
+    expect charges_at(rules, shuffled, now) == charges_at(rules, rows, now)
+    expect statement_at(rules, shuffled, now) == statement_at(rules, rows, now)
+  }
+}
+
+test "the lines add up to the totals and the charges" (drawn: Rules, seed: u32) {
+  for rules in across_months(drawn) {
+    (rows, now) = (spending_rows(rules, seed), rules.time_of(15))
+    (monthly, total) =
+      (statement_at(rules, rows, now), replay_rows(rules, rows, now).totals.overall)
+    expect monthly.lines.sum(line => line.figures.new_users) == total.new_users
+    expect monthly.lines.sum(line => line.figures.win_backs) == total.win_backs
+    expect monthly.lines.sum(line => line.figures.revenue.units) == total.revenue.units
+    expect monthly.lines.sum(line => line.figures.owed.units)
+      == charges_at(rules, rows, now).sum(charge => charge.owed.units)
+  }
+}

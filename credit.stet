@@ -7,12 +7,15 @@ must only panic explicitly
 
 import csv
 import json
+import ./src/charges as charging
 import ./src/contest
 import ./src/credit as replaying
 import ./src/event_file
 import ./src/events
 import ./src/journey
+import ./src/months
 import ./src/policy
+import ./src/statement as statements
 import ./src/totals
 
 pub type Percent = policy.Percent
@@ -42,6 +45,13 @@ pub type Verdict = contest.Verdict
 pub type Defeat = contest.Defeat
 pub type Totals = totals.Totals
 pub type Total = totals.Total
+pub type Charge = charging.Charge
+pub type Item = charging.Item
+pub type Status = charging.Status
+pub type Statement = statements.Statement
+pub type Line = statements.Line
+pub type Figures = statements.Figures
+pub type Month = months.Month
 
 // Why input is refused.
 pub type BadRow = event_file.BadRow
@@ -49,6 +59,7 @@ pub type Mistake = event_file.Mistake
 pub type MissingColumn = event_file.MissingColumn
 pub type UnknownCampaign = journey.UnknownCampaign
 pub type RevenueTooLarge = totals.RevenueTooLarge
+pub type OwedTooLarge = charging.OwedTooLarge
 
 // Reads a policy from JSON.
 pub fn parse_policy(source: [u8]) -> Policy fails json.Error { policy.parse(source) }
@@ -63,4 +74,16 @@ pub fn parse_events(text: Str) -> List<Event>
 pub fn replay(terms: Policy, log: [Event], as_of: Moment) -> Report
     fails UnknownCampaign | RevenueTooLarge {
   replaying.replay(terms, log, as_of)
+}
+
+// Replays the events, and lists each fee and revenue share whose price isn't zero, in order.
+pub fn charges(terms: Policy, log: [Event], as_of: Moment) -> List<Charge>
+    fails UnknownCampaign | RevenueTooLarge | OwedTooLarge {
+  charging.list(terms, replay(terms, log, as_of).users)
+}
+
+// Replays the events, and says what each network claimed, won and is owed, month by month.
+pub fn statement(terms: Policy, log: [Event], as_of: Moment) -> Statement
+    fails UnknownCampaign | RevenueTooLarge | OwedTooLarge {
+  statements.draw_up(terms, replay(terms, log, as_of).users)
 }

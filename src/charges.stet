@@ -35,10 +35,19 @@ pub fn list(policy: Policy, users: [User]) -> List<Charge> {
   apply_caps(policy, all)
 }
 
+spec fn is_within_cap(policy: Policy, campaign: Text, cents: Int) -> Bool {
+  cap = policy.campaigns.get(campaign)?.monthly_cap else return true
+  cents <= cap.price.units
+}
+
 // Each due charge in turn uses up what's left of its campaign's cap for its month.
 fn apply_caps(policy: Policy, ordered: [Charge]) -> List<Charge> {
   var capped = List<Charge>(), spent = Map<(Text, Month), Price>(), total: Price = 0
   for charge in ordered {
+    invariant every (campaign, _), sum in spent {
+      sum <= total and is_within_cap(policy, campaign, sum.units)
+    }
+
     account = (charge.campaign, Month.containing(charge.at))
     used = spent.get(account) else 0
     cap = policy.terms_of(charge.campaign).monthly_cap

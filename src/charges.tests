@@ -108,6 +108,12 @@ test "only due charges use up a cap, and each month has its own" {
   ]
 }
 
+test "a fee uses up the cap of the month when it falls due" {
+  log = active_on(29, "ann") + install_on(30, "bob") + [on(31, :session, "bob")]
+  expect summary(with_cap(3, 4), log, 31)
+    == ["29 ann new_user 3.00 3.00 due", "31 bob new_user 3.00 3.00 due"]
+}
+
 test "a cap of zero caps every due charge, and no other" {
   expect summary(with_cap(3, 0), install_on(0) + active_on(0, "bob"), 0)
     == ["0 ann new_user 3.00 0.00 pending", "0 bob new_user 3.00 0.00 capped"]

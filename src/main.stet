@@ -81,12 +81,19 @@ fn render(command: Command) -> Text {
   as_of = options.at?.moment
     else log.max_by(event => event.at)?.at
     else fail Failure.bad_input("events: there are none, so give a time with --at")
-  sheet = sheet_for(command, terms, credit.replay(terms, log, as_of)) catch e {
+  report = credit.replay(terms, log, as_of) catch e {
     fail Failure.bad_input(match e {
       UnknownCampaign(unknown) => "events: the policy has no campaign named \"{unknown.name}\""
       RevenueTooLarge(_) => "events: the purchases add up to more than can be counted"
-      OwedTooLarge(_) => "the charges add up to more than can be counted"
     })
+  }
+
+  // This is apart from the replay, so that the events are freed before the sheet is made.
+  sheet = sheet_for(command, terms, report) catch e {
+    match e {
+      OwedTooLarge(_) => fail Failure.bad_input("the charges add up to more than can be counted")
+      RevenueTooLarge(_) => panic("the same purchases were just added up")
+    }
   }
 
   if options.csv { return sheet.to_csv() }

@@ -1,12 +1,14 @@
 #!/bin/sh
 # Runs every report of the built program, $PROGRAM, on half a million events in no order, a fifth of
-# them for one user. Each report has to account for all the revenue, claims or users.
+# them for one user. Each report has to account for all the revenue, claims, users or debts.
 set -eu
 
 awk 'BEGIN {
   printf "{\"inactivity\": \"30d\", \"campaigns\": {"
   for (c = 0; c < 500; c++) {
     printf "%s\"c%d\": {\"network\": \"n%d\", \"priority\": %d, ", c ? ", " : "", c, c % 3, c % 4
+    printf "\"new_fee\": \"2.50\", \"win_back_fee\": \"1\", \"revenue_share\": %d, ", c % 101
+    if (c % 2) printf "\"share_window\": \"14d\", \"monthly_cap\": \"40\", "
     printf "\"click_window\": \"7d\", \"view_window\": \"1d\"}"
   }
   print "}}"
@@ -28,7 +30,7 @@ BEGIN {
   }
 }' > events.csv
 
-for report in totals users claims turns purchases; do
+for report in totals users claims turns purchases charges statement; do
   "$PROGRAM" $report policy.json events.csv --csv > quoted
   tr -d '"' < quoted > $report.out
 done
@@ -42,3 +44,26 @@ expect_same "revenue in purchases" "$(cents events.csv 5)" "$(cents purchases.ou
 expect_same claims "$(grep -Ec ',(view|click),' events.csv)" "$(rows claims.out)"
 expect_same users "$(tail -n +2 events.csv | cut -d, -f2 | sort -u | wc -l)" "$(rows users.out)"
 expect_same "users who are new twice" 0 "$(grep ',new,' turns.out | cut -d, -f1 | uniq -d | wc -l)"
+expect_same "new users in the statement" "$(cents totals.out 3)" "$(cents statement.out 4)"
+expect_same "win-backs in the statement" "$(cents totals.out 4)" "$(cents statement.out 5)"
+expect_same "revenue in the statement" "$(cents events.csv 5)" "$(cents statement.out 6)"
+expect_same "owed in the statement" "$(cents charges.out 7)" "$(cents statement.out 7)"
+expect_same "the most owed under a cap" 4000 "$(awk -F, 'NR > 1 && substr($3, 2) % 2 {
+  sub(/\./, "", $7)
+  sum = owed[$3, substr($1, 1, 7)] += $7
+  if (sum > most) most = sum
+} END { print most }' charges.out)"
+
+# One user is won back by a purchase 100,000 times, and each brings a fee and a share.
+sed 's/"30d"/"1s"/' policy.json > restless.json
+awk 'BEGIN {
+  print "time,user,event,campaign,amount"
+  print "1999-12-31,ann,install,,"
+  for (i = 0; i < 100000; i++) {
+    day = sprintf("%d-%02d-%02d", 2000 + int(i / 336), 1 + int(i / 28) % 12, 1 + i % 28)
+    print day ",ann,click,c10,\n" day ",ann,purchase,,1.00"
+  }
+}' > restless.csv
+"$PROGRAM" charges restless.json restless.csv --csv > restless.out
+expect_same "charges for one user" 200000 "$(rows restless.out)"
+expect_same "owed for one user" 1000000 "$(cents restless.out 7)"

@@ -26,6 +26,17 @@ fn main() {
 
   Console.print("uncredited revenue: {report.totals.of(none).revenue}")
 
+  for charge in credit.charges(policy, log, as_of) {
+    Console.print("{charge.campaign}: {charge.owed} of {charge.price}, {charge.status.name}")
+  }
+
+  monthly = credit.statement(policy, log, as_of)
+  for line in monthly.lines {
+    Console.print("{line.month} {line.network else "no network"}: {line.figures.owed}")
+  }
+
+  Console.print("owed: {monthly.overall.owed}")
+
   stray = credit.Event { at: as_of, user: "dee", action: :click("radio") }
   _ = credit.replay(policy, [stray], as_of) catch credit.UnknownCampaign(unknown) {
     Console.print("unknown: {unknown.name}")
@@ -40,5 +51,15 @@ ann: come-back, 5 turns, 3 rejected
 bob: no campaign, 3 turns, 1 rejected
 cho: no campaign, 0 turns, 1 rejected
 uncredited revenue: 2.50
+spring-feed: 2.50 of 2.50, due
+spring-feed: 0.50 of 0.50, due
+come-back: 1.00 of 1.00, due
+come-back: 3.00 of 4.00, capped
+2026-03 Chatter: 3.00
+2026-03 Findr: 0.00
+2026-03 Reelio: 0.00
+2026-03 no network: 0.00
+2026-04 Reelio: 4.00
+owed: 7.00
 unknown: radio
 END

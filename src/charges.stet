@@ -1,9 +1,10 @@
 // Works out what each campaign charges for the credit that it took.
+import ./charge_rules { Occasion, cents_owed, is_owed_as_its_status_says, keep_to_caps }
 import ./credit { User }
 import ./events { Price }
 import ./journey { Purchase, Turn }
 import ./months { Month }
-import ./policy { Campaign, Policy }
+import ./policy { Policy }
 
 // What a charge is for.
 pub type Item = new_user | win_back | purchase
@@ -30,22 +31,61 @@ fn Charge.order(self) -> (Moment, Str, Bool, Moment, Price) {
 
 // Lists each charge whose price isn't zero, in order. The users were replayed under this policy.
 pub fn list(policy: Policy, users: [User]) -> List<Charge> {
-  var all = users.flat_map(user => fees(policy, user) + shares(policy, user))
+  // Nothing is charged for twice, or by a campaign that doesn't have its credit.
+  claim if succeeds {
+    every occasion: Occasion {
+      occasion.times_charged(result) <= users.sum(user => occasion.times_credited(user))
+    }
+  }
+
+  claim if succeeds { keep_to_caps(policy, result) }
+  claim if succeeds { result.all(is_owed_as_its_status_says) }
+
+  var all = List<Charge>()
+  for done, user in users {
+    invariant all.all(is_uncapped)
+    invariant every occasion: Occasion {
+      occasion.times_charged(all) <= users[..done].sum(each => occasion.times_credited(each))
+    }
+
+    all.append(fees(policy, user))
+    all.append(shares(policy, user))
+  }
+
   all.sort_by(charge => charge.order())
   apply_caps(policy, all)
 }
 
-spec fn is_within_cap(policy: Policy, campaign: Text, cents: Int) -> Bool {
-  cap = policy.campaigns.get(campaign)?.monthly_cap else return true
-  cents <= cap.price.units
+spec fn is_uncapped(charge: Charge) -> Bool {
+  is_owed_as_its_status_says(charge) and charge.status is not :capped
 }
 
 // Each due charge in turn uses up what's left of its campaign's cap for its month.
 fn apply_caps(policy: Policy, ordered: [Charge]) -> List<Charge> {
+  proved require ordered.all(is_uncapped)
+
+  claim if succeeds {
+    keep_to_caps(policy, result) and result.all(is_owed_as_its_status_says)
+  }
+
+  claim if succeeds {
+    every occasion: Occasion {
+      occasion.times_charged(result) == occasion.times_charged(ordered)
+    }
+  }
+
   var capped = List<Charge>(), spent = Map<(Text, Month), Price>(), total: Price = 0
-  for charge in ordered {
-    invariant every (campaign, _), sum in spent {
-      sum <= total and is_within_cap(policy, campaign, sum.units)
+  for done, charge in ordered {
+    invariant keep_to_caps(policy, capped) and capped.all(is_owed_as_its_status_says)
+    invariant every _, sum in spent { sum <= total }
+    invariant every campaign: Text {
+      every month: Month {
+        (spent.get((campaign, month)) else 0).units == cents_owed(capped, campaign, month)
+      }
+    }
+
+    invariant every occasion: Occasion {
+      occasion.times_charged(capped) == occasion.times_charged(ordered[..done])
     }
 
     account = (charge.campaign, Month.containing(charge.at))
@@ -65,6 +105,12 @@ fn apply_caps(policy: Policy, ordered: [Charge]) -> List<Charge> {
 }
 
 fn fees(policy: Policy, user: User) -> List<Charge> {
+  claim result.all(is_uncapped)
+  claim every occasion: Occasion {
+    occasion.times_charged(result)
+      <= user.journey.turns.count(turn => occasion.is_turn(user.id, turn))
+  }
+
   turns = user.journey.turns
   var found = List<Charge>()
   for i, turn in turns {
@@ -106,6 +152,12 @@ fn fee(policy: Policy, user: Str, turn: Turn, next: Turn?) -> Charge? {
 }
 
 fn shares(policy: Policy, user: User) -> List<Charge> {
+  claim result.all(is_uncapped)
+  claim every occasion: Occasion {
+    occasion.times_charged(result)
+      <= user.journey.purchases.count(purchase => occasion.is_purchase(user.id, purchase))
+  }
+
   contests = user.journey.turns.filter(turn => turn.stage is :new | :won_back)
   user.journey.purchases.filter_map(purchase => {
     // The last contest by the time of the purchase opened the share window.

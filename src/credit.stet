@@ -8,7 +8,7 @@ import ./events { Event }
 import ./journey { Journey }
 import ./policy { Policy }
 import ./rules { History }
-import ./totals { Figure, Totals }
+import ./totals { Figure, Total, Totals }
 
 pub data User { id: Text, journey: Journey }
 
@@ -52,6 +52,12 @@ pub spec fn shares(users: [User], credit: Text?, figure: Figure) -> Int {
   users.sum(user => totals.share(user.journey, credit, figure))
 }
 
+pub spec fn is_total_of(overall: Total, users: [User]) -> Bool {
+  overall.new_users == users.sum(user => user.journey.times_in(:new))
+    and overall.win_backs == users.sum(user => user.journey.times_in(:won_back))
+    and overall.revenue.units == users.sum(user => user.journey.cents())
+}
+
 // Reports how things stood at `as_of`, leaving out later events. They may come in any order.
 pub fn replay(policy: Policy, log: [Event], as_of: Moment) -> Report {
   spec counted = log.filter(event => event.at <= as_of)
@@ -67,6 +73,8 @@ pub fn replay(policy: Policy, log: [Event], as_of: Moment) -> Report {
   claim if succeeds {
     result.totals.overall.revenue.units == counted.sum(event => event.cents())
   }
+
+  claim if succeeds { is_total_of(result.totals.overall, result.users) }
 
   // A campaign's revenue is that of the purchases that are credited to it, and its counts are
   // those of its users' turns, verdicts and purchases.
@@ -100,6 +108,7 @@ pub fn replay(policy: Policy, log: [Event], as_of: Moment) -> Report {
       is_sound(history_of(policy, log, as_of, user.id), user.journey)
     }
 
+    invariant is_total_of(all.overall, users)
     invariant users.size <= histories.size
       and all.overall.revenue.units == cents_so_far(histories, users.size)
     invariant every credit: Text? {

@@ -2,12 +2,15 @@
 // rules.stet's account of eligibility, rank and stages, so a mistake there can't excuse the code.
 part proofs/harms
 
+import ./charges
 import ./contest { Ad }
 import ./credit { User, history_of, replay }
 import ./events { Event }
 import ./journey { Purchase, Turn }
+import ./months { Month }
 import ./policy { Policy }
 import ./rules { History, ad_of, turn_at }
+import ./statement
 
 spec fn is_open_click(policy: Policy, event: Event, campaign: Str, at: Moment) -> Bool {
   terms = policy.campaigns.get(campaign) else return false
@@ -172,4 +175,28 @@ pub proof fn no_credit_from_row_order(
     (history_of(policy, log, as_of, user.id), history_of(policy, shuffled, as_of, user.id))
   shuffling_keeps_histories(policy, log, shuffled, as_of, user.id)
   same_events_give_same_credit(first, second, user.journey.turns, twin.journey.turns, at)
+}
+
+// No campaign is owed more than its cap in any month.
+pub proof fn no_cap_is_passed(policy: Policy, users: [User], campaign: Text, month: Month) {
+  claim if charges.list(policy, users) returns all
+      and policy.campaigns.get(campaign)?.monthly_cap is some(cap) {
+    all
+        .filter(charge => charge.campaign == campaign and Month.containing(charge.at) == month)
+        .sum(charge => charge.owed.units)
+      <= cap.price.units
+  }
+}
+
+// The statement's lines add up to the totals and the charges, with nothing lost or made up.
+pub proof fn no_statement_is_out_of_balance(policy: Policy, log: [Event], as_of: Moment) {
+  claim if replay(policy, log, as_of) returns report
+      and statement.draw_up(policy, report.users) returns monthly {
+    monthly.lines.sum(line => line.figures.new_users) == report.totals.overall.new_users
+      and monthly.lines.sum(line => line.figures.win_backs) == report.totals.overall.win_backs
+      and monthly.lines.sum(line => line.figures.revenue.units)
+        == report.totals.overall.revenue.units
+      and charges.list(policy, report.users) returns all
+      and monthly.lines.sum(line => line.figures.owed.units) == all.sum(charge => charge.owed.units)
+  }
 }

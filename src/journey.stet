@@ -56,6 +56,10 @@ fn ruling_so_far(ad: Ad, as_of: Moment) -> Ruling {
 
 pub spec fn Journey.ad_count(self) -> Int { @settled.size + @waiting.size }
 
+pub spec fn Journey.times_in(self, stage: Stage) -> Int {
+  @turns.count(turn => turn.stage == stage)
+}
+
 pub spec fn Journey.cents(self) -> Int { @purchases.sum(purchase => purchase.amount.units) }
 
 // Replays one user's events, which may come in any order, and then lets time pass until `now`.

@@ -3,7 +3,7 @@ import ./charges { Charge, OwedTooLarge }
 import ./contest { Ruling }
 import ./credit { User }
 import ./events { Price }
-import ./journey { Journey, Turn }
+import ./journey { Journey }
 import ./months { Month }
 import ./policy { Policy }
 import ./totals { RevenueTooLarge, add_counts }
@@ -16,11 +16,28 @@ pub data Figures {
   owed: Price = 0,
 }
 
+// Names one of those figures, so that a claim can cover them all.
+pub type Column = claimed | new_users | win_backs | revenue | owed
+
+internal spec fn Figures.of(self, column: Column) -> Int {
+  match column {
+    :claimed => @claimed
+    :new_users => @new_users
+    :win_backs => @win_backs
+    :revenue => @revenue.units
+    :owed => @owed.units
+  }
+}
+
 // A network of none stands for what no campaign was credited with.
 pub data Line { month: Month, network: Text?, figures: Figures }
 
 // The lines go by month, and then by network with none last. No line is all zeros.
 pub data Statement { lines: List<Line>, overall: Figures }
+
+pub spec fn sum_of(lines: [Line], column: Column) -> Int {
+  lines.sum(line => line.figures.of(column))
+}
 
 fn Line.order(self) -> (Month, Bool, Str) {
   if @network is some(name) { (@month, false, name[..]) } else { (@month, true, "") }
@@ -28,9 +45,34 @@ fn Line.order(self) -> (Month, Bool, Str) {
 
 // The users were replayed under this policy.
 pub fn draw_up(policy: Policy, users: [User]) -> Statement {
-  debts = charges.list(policy, users)
-    .map(charge => entry(policy, charge.at, charge.campaign, Figures { owed: charge.owed }))
-  add_up(users.flat_map(user => entries_for(policy, user.journey)) + debts)
+  claim if succeeds {
+    every column: Column { result.overall.of(column) == sum_of(result.lines, column) }
+  }
+
+  claim if succeeds {
+    result.overall.new_users == users.sum(user => user.journey.times_in(:new))
+      and result.overall.win_backs == users.sum(user => user.journey.times_in(:won_back))
+      and result.overall.revenue.units == users.sum(user => user.journey.cents())
+  }
+
+  claim if succeeds {
+    charges.list(policy, users) returns all
+      and result.overall.owed.units == all.sum(charge => charge.owed.units)
+  }
+
+  var entries = debt_entries(policy, charges.list(policy, users))
+  spec owed = sum_of(entries, :owed)
+  for done, user in users {
+    invariant sum_of(entries, :new_users) == users[..done].sum(each => each.journey.times_in(:new))
+    invariant sum_of(entries, :win_backs)
+      == users[..done].sum(each => each.journey.times_in(:won_back))
+    invariant sum_of(entries, :revenue) == users[..done].sum(each => each.journey.cents())
+    invariant sum_of(entries, :owed) == owed
+
+    entries.append(entries_for(policy, user.journey))
+  }
+
+  add_up(entries)
 }
 
 // An entry is a line for a single turn, purchase, claim or charge.
@@ -42,7 +84,19 @@ fn entry(policy: Policy, at: Moment, credit: Text?, figures: Figures) -> Line {
   }
 }
 
+fn debt_entries(policy: Policy, all: [Charge]) -> List<Line> {
+  claim every column: Column {
+    sum_of(result, column) == if column is :owed { all.sum(charge => charge.owed.units) } else { 0 }
+  }
+
+  all.map(charge => entry(policy, charge.at, charge.campaign, Figures { owed: charge.owed }))
+}
+
 fn entries_for(policy: Policy, user: Journey) -> List<Line> {
+  claim sum_of(result, :new_users) == user.times_in(:new)
+  claim sum_of(result, :win_backs) == user.times_in(:won_back)
+  claim sum_of(result, :revenue) == user.cents() and sum_of(result, :owed) == 0
+
   turns = user.turns.map(turn => entry(policy, turn.at, turn.credit, Figures {
     new_users: Int(turn.stage is :new),
     win_backs: Int(turn.stage is :won_back),
@@ -57,6 +111,8 @@ fn entries_for(policy: Policy, user: Journey) -> List<Line> {
 
 // A network claims a turn once, however many eligible ads it had there.
 fn claim_entries(policy: Policy, rulings: [Ruling]) -> List<Line> {
+  claim every column: Column { column is :claimed or sum_of(result, column) == 0 }
+
   var claims = Set<(Moment, Text)>()
   for ruling in rulings {
     if ruling.verdict is :won(turn) | :beaten(turn, _, _) {
@@ -72,8 +128,20 @@ fn claim_entries(policy: Policy, rulings: [Ruling]) -> List<Line> {
 }
 
 fn add_up(entries: [Line]) -> Statement {
+  claim if succeeds {
+    every column: Column {
+      result.overall.of(column) == sum_of(entries, column)
+        and sum_of(result.lines, column) == sum_of(entries, column)
+    }
+  }
+
   var sums = Map<(Month, Text?), Figures>(), overall = Figures {}
-  for each in entries {
+  for done, each in entries {
+    invariant every column: Column {
+      overall.of(column) == sum_of(entries[..done], column)
+        and overall.of(column) == sums.values().sum(figures => figures.of(column))
+    }
+
     key = (each.month, each.network)
     overall = overall.plus(each.figures)
     sums[key] = (sums.get(key) else Figures {}).plus(each.figures)

@@ -79,6 +79,8 @@ internal fn Totals.add_user(edit self, user: Journey) {
   claim fails == (old @overall.revenue.units + user.cents() > Int.max_value())
   claim if succeeds {
     @overall.revenue.units == old @overall.revenue.units + user.cents()
+      and @overall.new_users == old @overall.new_users + user.times_in(:new)
+      and @overall.win_backs == old @overall.win_backs + user.times_in(:won_back)
   }
 
   // Each purchase, user and rejection goes to its own campaign, and to no other.
@@ -138,6 +140,8 @@ fn Totals.add(edit self, credit: Text?, more: Total) {
   claim fails == (old @overall.revenue.units + more.revenue.units > Int.max_value())
   claim if succeeds {
     @overall.revenue.units == old @overall.revenue.units + more.revenue.units
+      and @overall.new_users == old @overall.new_users + more.new_users
+      and @overall.win_backs == old @overall.win_backs + more.win_backs
   }
 
   claim if succeeds {

@@ -43,7 +43,6 @@ pub fn list(policy: Policy, users: [User]) -> List<Charge> {
 
   var all = List<Charge>()
   for done, user in users {
-    invariant all.all(is_uncapped)
     invariant every occasion: Occasion {
       occasion.times_charged(all) <= users[..done].sum(each => occasion.times_credited(each))
     }

@@ -190,6 +190,7 @@ fn Journey.use_app(edit self, at: Moment, history: ProofOnly<History>) {
   proved require not @awaits_install(history, at)
   claim @agrees_with(history)
 
+  // Every turn that was due before this use has been made.
   proof no_turn_is_skipped(self, history, at)
   match @stage() {
     none => {

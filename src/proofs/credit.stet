@@ -53,6 +53,7 @@ proof fn everyone_is_listed(
 
   claim lists_everyone(users, log)
 
+  // Sorting keeps the same users, and their ids differ because they're the keys of a map.
   permutation_has_same_items(users, unsorted)
 
   prove unsorted.all_distinct(user => user.id)

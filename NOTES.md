@@ -1,7 +1,11 @@
 # Notes
 
 ## Open questions about the spec
-None.
+- **Should a session straight after an install make its fee due?** Here, yes, since the user turns
+  active. So does a repeated install row. An app that logs a session at first launch will have almost
+  no fees for new users waived.
+- **Are "Findr", "findr" and "Findr " one network?** Here, no. Names are compared and sorted exactly
+  as they're written, so each has its own rows in the statement.
 
 ## Rules that must always hold
 1. Each purchase is credited to exactly one campaign or to none, so the totals match revenue.
@@ -61,4 +65,6 @@ None.
 - `charges` and `statement` refuse a total owed that doesn't fit in 64 bits of cents, and the
   `statement` command refuses a network named `(none)`, even one that would have no row.
 - A term can't be null, an amount can't have spaces around it, and a percent is written without a
-  point, so 10.0 is refused. Networks' names are compared and sorted exactly as they're written.
+  point, so 10.0 is refused.
+- An event belongs to the month of its own time. One that's added to the file late, with a time in or
+  before a month that's over, can change that month's rows.

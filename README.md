@@ -2,7 +2,7 @@
 
 A library, and a small command, that replay ad views, clicks, installs, sessions and purchases. They
 say which campaign gets the credit for each app user, when that can change, what each campaign
-earned, and why every competing claim was rejected.
+earned, why every competing claim was rejected, and what each network is owed.
 
 ## The command
 
@@ -27,6 +27,17 @@ Build it with `stet build`, which writes tmp/main. Then:
     ann   2026-03-03T08:00:00Z  view   come-back     Reelio   rejected  spring-feed has a click, which beats any view
     bob   2026-03-01T11:00:00Z  click  brand-search  Findr    pending   can win an install or return before 2026-03-08T11:00:00Z
 
+    $ tmp/main statement example/policy.json example/events.csv
+    As of 2026-04-21T07:45:00Z
+
+    month    network  claimed  new  won back  revenue  owed
+    2026-03  Chatter        1    1         0     4.99  3.00
+    2026-03  Findr          1    0         0     0.00  0.00
+    2026-03  Reelio         1    0         0     0.00  0.00
+    2026-03  (none)         0    1         0     2.50  0.00
+    2026-04  Reelio         1    0         1    19.99  4.00
+    (all)                   4    2         1    27.48  7.00
+
 | Report | Has a row for |
 |-|-|
 | `totals` | each campaign, and one for what no campaign was credited with |
@@ -34,15 +45,25 @@ Build it with `stet build`, which writes tmp/main. Then:
 | `claims` | each view and click: won, pending or rejected, and why |
 | `turns` | each move through new, active, dormant and won back |
 | `purchases` | each purchase, and its campaign |
+| `charges` | each fee and revenue share that isn't zero: its price, what's owed, and its status |
+| `statement` | each month and network, and `(none)` for what no campaign was credited with |
 
 A report is as of the last event, or of `--at TIME`, which leaves out later events. `--csv` prints it
-for a script. The exit code is 1 for a mistake in the policy or the events, 2 for a wrong
-command line or a file that can't be read as text, 3 if output was lost, and 141 if a pipe's reader
-stopped early.
+for a script. The exit code is 1 for a mistake in the policy or the events, or a total that doesn't
+fit in 64 bits of cents, 2 for a wrong command line or a file that can't be read as text, 3 if output
+was lost, and 141 if a pipe's reader stopped early.
 
 **The policy** ([example](example/policy.json)) has the `inactivity` period and the `campaigns`. Each
 has a `network`, a `click_window`, a `view_window` and, if it isn't 0, a `priority`. Lengths are
-written as `30d`, `12h`, `90m` or `45s`, and a window of `0s` turns that kind of ad off.
+written as `30d`, `12h`, `90m` or `45s`, and a window of `0s` turns that kind of ad off. A campaign
+may also have these terms, where an amount is a string such as `"2.50"`:
+
+| Term | Is | If absent |
+|-|-|-|
+| `new_fee`, `win_back_fee` | an amount | zero |
+| `revenue_share` | a whole percent, as a number from 0 to 100 | zero |
+| `share_window` | a length | endless |
+| `monthly_cap` | an amount | unlimited |
 
 **The events** ([example](example/events.csv)) are CSV, in any order, with the columns `time`, `user`,
 `event`, `campaign` and `amount`. An event is a `view` or a `click`, with a campaign, an `install`, a
@@ -68,6 +89,21 @@ They're all held in memory: five million take 5 to 10 seconds and about 2 GB.
 - Among eligible ads, a click beats a view. Then the higher priority wins, then the later ad, and
   then the campaign whose name sorts first.
 
+## What's owed
+
+- **Fees.** A campaign that takes a user's credit charges its fee for a new user or a win-back. That's
+  `pending` until the user's next turn, and then takes that turn's time. It's `due` if they turn
+  active, and `waived` for good if they turn dormant. Nothing is owed on a pending or waived fee.
+- **Shares.** A campaign charges its share of each purchase that's credited to it inside its share
+  window, which opens each time it takes the credit. A share is rounded to the nearest cent, halves
+  up, and is `due` at once.
+- **Caps.** Charges go by time, then user, then fees before shares, with the older fee or the smaller
+  share first. Due ones use up their campaign's cap for that month, in UTC, in that order. One that
+  doesn't fit is `capped`, and only what's left is owed. Nothing carries over.
+- **The statement** puts each figure in the month of its own turn, purchase or charge, and leaves out
+  rows of all zeros. "Claimed" counts the first installs and returns at which the network had an
+  eligible ad, once each, whoever won.
+
 [NOTES.md](NOTES.md) has the finer points, and the choices that the spec left open.
 
 ## The library
@@ -87,6 +123,15 @@ fn print_credit(policy_json: Str, events_csv: Str, as_of: Moment) {
   }
 
   Console.print("uncredited revenue: {report.totals.of(none).revenue}")
+}
+
+fn print_debts(policy: credit.Policy, log: [credit.Event], as_of: Moment) {
+  for line in credit.statement(policy, log, as_of).lines {
+    if line.network is some(name) { Console.print("{line.month} {name}: {line.figures.owed}") }
+  }
+
+  capped = credit.charges(policy, log, as_of).count(charge => charge.status is :capped)
+  Console.print("capped charges: {capped}")
 }
 ```
 
@@ -119,22 +164,41 @@ The claims are in [src/credit.stet](src/credit.stet), in terms that [src/rules.s
 defines from a user's events. [src/harms.stet](src/harms.stet) says again what must never happen,
 without those definitions of eligibility, rank and stages. src/proofs/ has only lemmas.
 
-**Where the proofs stop.** They begin at a parsed policy and events, and end at the `Report`. They're
-about calls that return or fail. The library's own code, parsing included, is proved to have no bad
-index, conversion or overflow, unless a count passes 64 bits. That leaves its two calls of `panic`,
-which say what they assume, any panic in Stet's libraries or the command, and running out of memory.
+**Proved,** of the charges and the statement, whenever they aren't refused:
+
+- **No double charges.** An install, a return or a purchase is charged for once at most, and only by
+  the campaign that has its credit. A user's purchases at one instant are counted together: they
+  have no more shares than there are purchases.
+- **Caps.** In each month, a campaign is owed the price of its listed charges that fell due, or its
+  cap if that's less. A due charge is owed in full, a capped one less, and any other nothing.
+- **Sums.** The statement's new, won back and revenue add up to those of the totals, and its owed to
+  that of the charges. Its row of sums is the sum of its rows.
+
+Those claims are in [src/charges.stet](src/charges.stet), in terms that
+[src/charge_rules.stet](src/charge_rules.stet) defines, and in
+[src/statement.stet](src/statement.stet) and src/harms.stet.
+
+**Where the proofs stop.** They begin at a parsed policy and events, and end at the `Report`, the
+charges and the `Statement`. They're about calls that return or fail. The library's own code, parsing
+included, is proved to have no bad index, conversion or overflow, unless a count passes 64 bits. That
+leaves its three calls of `panic`, which say what they assume, any panic in Stet's libraries or the
+command, and running out of memory.
 
 **Only tested:**
 
 - Reading the two files, choosing the report's time, and all that's printed, including the wording
-  of reasons and the ends of windows. All five reports, as tables and as CSV, are compared with a
+  of reasons and the ends of windows. All seven reports, as tables and as CSV, are compared with a
   slow model on generated files, and what's said of a pending ad is played out. Names and unused
   columns are generated too. Bad input, messages and exit codes are tested by examples.
 - That another project can add the library, and that credit.stet passes its calls on.
 - The order of a user's verdicts and purchases, and the count of reinstalls. The library is compared
   with the same model, on times down to the microsecond.
 - That reordering the events leaves the whole of the totals and turns the same.
+- That no charge is left out, each one's price, time, status and place in the order, the count of
+  claims, and which row of the statement a figure is in. All are compared with the model.
+- That a month that's over keeps its rows, and that reordering the events changes no charge or row.
+- Which month a time is in, and when a total owed is refused.
 - Size: every report is run on half a million events.
 
-**Checked at run time:** that no window or price is negative, that the inactivity period isn't zero,
-and that no campaign's name is empty or has a space at either end.
+**Checked at run time:** that no window or price is negative, that a share is from 0 to 100, that the
+inactivity period isn't zero, and that no campaign's name is empty or has a space at either end.

@@ -1,11 +1,9 @@
 # Notes
 
 ## Open questions about the spec
-- **Should a session straight after an install make its fee due?** Here, yes, since the user turns
-  active. So does a repeated install row. An app that logs a session at first launch will have almost
-  no fees for new users waived.
-- **Are "Findr", "findr" and "Findr " one network?** Here, no. Names are compared and sorted exactly
-  as they're written, so each has its own rows in the statement.
+- **Should `--at 2026-04-30` take in the whole of that day?** Here, no, since a date is that day's
+  start. So `--from 2026-04-01 --at 2026-04-30` leaves out nearly all of April's last day, while
+  `--at 2026-05-01` counts that midnight's events in both April's report and May's.
 
 ## Rules that must always hold
 1. Each purchase is credited to exactly one campaign or to none, so the totals match revenue.
@@ -19,9 +17,11 @@
    its credit. No campaign is owed more than its cap in any month.
 9. Once a month is over, neither later events nor a later report time change its rows in the
    statement, and the order of the events never does.
-10. The statement's new, won back and revenue add up to those of the totals, and its owed adds up to
-    that of the charges.
+10. For any one period, the statement's new, won back and revenue add up to those of the totals, and
+    its owed adds up to that of the charges.
 11. Fees, shares and caps never change who gets credit.
+12. The revenue in the totals is the sum of the purchases made in the period.
+13. A `--from` that's no later than the first event changes no row of any report.
 
 ## Other rules
 - A return with no eligible ad goes to no campaign, and ends the old campaign's credit.
@@ -68,3 +68,14 @@
   point, so 10.0 is refused.
 - An event belongs to the month of its own time. One that's added to the file late, with a time in or
   before a month that's over, can change that month's rows.
+- Any use of the app that turns a user active makes their fee due, even a session straight after the
+  install, or a repeated install row.
+- Network names are compared and sorted exactly as they're written, so "Findr", "findr" and "Findr "
+  each have their own rows in the statement.
+- `--from` only chooses what's listed and counted. Earlier events still decide stages, credit,
+  verdicts and front runners, and earlier charges still use up their month's cap.
+- A lapse or a waived fee in the period is listed, even if its user has no event in the period.
+- A view or a click is an event, so one in the period keeps its user in `users` and in "users held".
+- A network's claim counts at the time of the install or return, even if its ad was before the period.
+- An ad from before the period isn't listed or counted, even if it wins or is rejected in the period.
+- An unknown campaign or a total that doesn't fit is refused even if it's before the period.

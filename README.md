@@ -76,6 +76,9 @@ They're all held in memory: five million take 5 to 10 seconds and about 2 GB.
   app already, so the install is a reinstall.
 - **An install with only a date.** It's at that day's start, and so before that day's timed ads.
 
+**A session that's logged at first launch makes a new user's fee due,** since any use after the
+install turns them active. An app that logs one will have almost no fees for new users waived.
+
 ## How credit is decided
 
 - A user is **new** at their first install, and **active** from their next use of the app. Installs,

@@ -14,6 +14,7 @@ import ./src/event_file
 import ./src/events
 import ./src/journey
 import ./src/months
+import ./src/periods
 import ./src/policy
 import ./src/statement as statements
 import ./src/totals
@@ -30,6 +31,7 @@ pub type Event = events.Event
 pub type Action = events.Action
 pub type Money = events.Money
 pub type Price = events.Price
+pub type Period = periods.Period
 
 // What comes out.
 pub type Report = replaying.Report

@@ -6,6 +6,7 @@ part proofs/credit
 
 import ./events { Event }
 import ./journey { Journey }
+import ./periods { Period, StartTooLate }
 import ./policy { Policy }
 import ./rules { History }
 import ./totals { Figure, Total, Totals }
@@ -48,14 +49,14 @@ pub spec fn lists_everyone(users: [User], log: [Event]) -> Bool {
     and every i in 1..users.size { users[i - 1].id < users[i].id }
 }
 
-pub spec fn shares(users: [User], credit: Text?, figure: Figure) -> Int {
-  users.sum(user => totals.share(user.journey, credit, figure))
+pub spec fn shares(users: [User], period: Period, credit: Text?, figure: Figure) -> Int {
+  users.sum(user => totals.share(user.journey, period, credit, figure))
 }
 
-pub spec fn is_total_of(overall: Total, users: [User]) -> Bool {
-  overall.new_users == users.sum(user => user.journey.times_in(:new))
-    and overall.win_backs == users.sum(user => user.journey.times_in(:won_back))
-    and overall.revenue.units == users.sum(user => user.journey.cents())
+pub spec fn is_total_of(overall: Total, users: [User], period: Period) -> Bool {
+  overall.new_users == users.sum(user => user.journey.times_in(:new, period))
+    and overall.win_backs == users.sum(user => user.journey.times_in(:won_back, period))
+    and overall.revenue.units == users.sum(user => user.journey.cents_in(period))
 }
 
 // Reports how things stood at `as_of`, leaving out later events. They may come in any order.
@@ -74,14 +75,14 @@ pub fn replay(policy: Policy, log: [Event], as_of: Moment) -> Report {
     result.totals.overall.revenue.units == counted.sum(event => event.cents())
   }
 
-  claim if succeeds { is_total_of(result.totals.overall, result.users) }
+  claim if succeeds { is_total_of(result.totals.overall, result.users, :all_time) }
 
   // A campaign's revenue is that of the purchases that are credited to it, and its counts are
   // those of its users' turns, verdicts and purchases.
   claim if succeeds {
     every credit: Text? {
       every figure: Figure {
-        result.totals.of(credit).figure(figure) == shares(result.users, credit, figure)
+        result.totals.of(credit).figure(figure) == shares(result.users, :all_time, credit, figure)
       }
     }
   }
@@ -108,12 +109,12 @@ pub fn replay(policy: Policy, log: [Event], as_of: Moment) -> Report {
       is_sound(history_of(policy, log, as_of, user.id), user.journey)
     }
 
-    invariant is_total_of(all.overall, users)
+    invariant is_total_of(all.overall, users, :all_time)
     invariant users.size <= histories.size
       and all.overall.revenue.units == cents_so_far(histories, users.size)
     invariant every credit: Text? {
       every figure: Figure {
-        all.of(credit).figure(figure) == shares(users, credit, figure)
+        all.of(credit).figure(figure) == shares(users, :all_time, credit, figure)
       }
     }
 
@@ -121,7 +122,7 @@ pub fn replay(policy: Policy, log: [Event], as_of: Moment) -> Report {
     prove identical(history, past.filter(event => event.user == id))
     prove identical(History { policy, events: history, as_of }, history_of(policy, log, as_of, id))
     proof revenue_only_grows(histories, users.size)
-    all.add_user(followed)
+    all.add_user(followed, :all_time)
     users.push(User { id, journey: followed })
   }
 
@@ -129,4 +130,19 @@ pub fn replay(policy: Policy, log: [Event], as_of: Moment) -> Report {
   users.sort_by(user => user.id[..])
   proof everyone_is_listed(histories, past, unsorted, users)
   Report { users, totals: all }
+}
+
+// Has the totals for one period, and still every user's whole journey. The earlier events are
+// replayed too, since they decide who has the credit, and may be refused.
+pub fn replay_for(policy: Policy, log: [Event], period: Period, as_of: Moment) -> Report {
+  if not period.has(as_of) { fail StartTooLate {} }
+  var report = replay(policy, log, as_of)
+  if period is :since(_) { report.totals = totals_for(report.users, period) }
+  report
+}
+
+fn totals_for(users: [User], period: Period) -> Totals {
+  var all = Totals.new()
+  for user in users { all.add_user(user.journey, period) }
+  all
 }

@@ -1,4 +1,5 @@
 import ./events { Money }
+import ./journey { UnknownCampaign }
 import ./samples { day, on, sample_policy }
 import ./totals { RevenueTooLarge, Total }
 
@@ -56,4 +57,42 @@ test "revenue that doesn't fit is refused" {
   log = [on(0, :purchase(most)), on(1, :purchase(0.01), user: "bob")]
   expect replay(sample_policy(), log, day(0)).totals.overall.revenue == most
   expect replay(sample_policy(), log, day(1)) fails RevenueTooLarge {}
+}
+
+fn totals_between(first: Int, last: Int, log: [Event]) -> Totals {
+  replay_for(sample_policy(), log, :since(day(first)), day(last)).totals
+}
+
+test "a period includes both its ends, and keeps the credit that was won before it" {
+  log = [
+    on(0, :click("search")),
+    on(0, :install),
+    on(1, :purchase(1)),
+    on(2, :install),
+    on(2, :purchase(2)),
+    on(3, :purchase(4)),
+    on(4, :purchase(8)),
+  ]
+  expect totals_between(2, 3, log).of("search") == Total { users_held: 1, purchases: 2, revenue: 6 }
+  expect totals_between(3, 3, log).overall.revenue == 4
+  expect totals_between(4, 3, log) fails StartTooLate {}
+}
+
+test "a rejected ad counts at its own time, and not at the install's" {
+  log = [on(0, :click("search")), on(1, :click("social")), on(2, :install)]
+  expect totals_between(0, 2, log).of("search") == Total { rejected_ads: 1 }
+  expect totals_between(1, 2, log).of("search") == Total {}
+  expect totals_between(2, 2, log).of("social") == Total { new_users: 1, users_held: 1 }
+}
+
+test "a user is held in a period with any event of theirs, but not with just a lapse" {
+  log = [on(0, :install), on(1, :session), on(2, each(:session, :install, :view("video")))]
+  expect totals_between(2, 40, log).of(none).users_held == 1
+  expect totals_between(3, 40, log).overall == Total {}
+}
+
+test "events that are refused are still refused if they're before the period" {
+  log = [on(0, :purchase(Money.units(Int.max_value()))), on(1, :purchase(0.01))]
+  expect totals_between(each(1, 2), 2, log) fails RevenueTooLarge {}
+  expect totals_between(1, 2, [on(0, :view("radio"))]) fails UnknownCampaign { name: "radio" }
 }

@@ -3,6 +3,7 @@ part proofs/journey
 
 import ./contest { Ad, AdKind, Ruling }
 import ./events { Event, Price }
+import ./periods { Period }
 import ./policy { Policy }
 import ./rules { History, ad_of, has_turn, turn_at }
 
@@ -18,6 +19,7 @@ pub data UnknownCampaign { name: Text }
 pub type Journey {
   inactivity: Duration,
   as_of: Moment,
+  last_event: Moment?,
   pub readonly last_use: Moment? = none,
   pub readonly turns: List<Turn> = [],
   pub readonly purchases: List<Purchase> = [],
@@ -33,6 +35,11 @@ pub fn Journey.credit(self) -> Text? { (try @turns.last()).credit }
 
 // Returns when the user went dormant, or will if they stay away. Their credit can't change sooner.
 pub fn Journey.dormant_from(self) -> Moment? { (try @last_use) + @inactivity }
+
+// Views and clicks are events too, but turning dormant isn't.
+pub fn Journey.has_event_in(self, period: Period) -> Bool {
+  @last_event is some(at) and period.has(at)
+}
 
 // Returns the ad that would take the credit if the user installed or came back right now.
 pub fn Journey.front_runner(self) -> Ad? { @waiting[try contest.find_winner(@waiting, @as_of)] }
@@ -56,11 +63,19 @@ fn ruling_so_far(ad: Ad, as_of: Moment) -> Ruling {
 
 pub spec fn Journey.ad_count(self) -> Int { @settled.size + @waiting.size }
 
-pub spec fn Journey.times_in(self, stage: Stage) -> Int {
-  @turns.count(turn => turn.stage == stage)
+pub spec fn Journey.times_in(self, stage: Stage, period: Period) -> Int {
+  @turns.count(turn => period.has(turn.at) and turn.stage == stage)
 }
 
 pub spec fn Journey.cents(self) -> Int { @purchases.sum(purchase => purchase.amount.units) }
+
+pub spec fn Journey.cents_in(self, period: Period) -> Int {
+  @purchases.sum(purchase => purchase.cents_in(period))
+}
+
+pub spec fn Purchase.cents_in(self, period: Period) -> Int {
+  if period.has(@at) { @amount.units } else { 0 }
+}
 
 // Replays one user's events, which may come in any order, and then lets time pass until `now`.
 // allow(slow-guard): it goes through the events anyway.
@@ -91,7 +106,12 @@ pub fn follow(policy: Policy, log: [Event], now: Moment) -> Journey {
   history: ProofOnly<History> = proof_only(whole)
   ordered = log.sorted_by(event => event.order())
   prove is_replay_order(history, ordered)
-  var journey = Journey { inactivity: policy.inactivity.length, as_of: now }
+  var journey = Journey {
+    inactivity: policy.inactivity.length,
+    as_of: now,
+    last_event: ordered.last()?.at,
+  }
+
   for done, event in ordered {
     invariant journey.agrees_with(history)
     invariant journey.cents() == ordered[..done].sum(each => each.cents())

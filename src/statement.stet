@@ -50,8 +50,8 @@ pub fn draw_up(policy: Policy, users: [User]) -> Statement {
   }
 
   claim if succeeds {
-    result.overall.new_users == users.sum(user => user.journey.times_in(:new))
-      and result.overall.win_backs == users.sum(user => user.journey.times_in(:won_back))
+    result.overall.new_users == users.sum(user => user.journey.times_in(:new, :all_time))
+      and result.overall.win_backs == users.sum(user => user.journey.times_in(:won_back, :all_time))
       and result.overall.revenue.units == users.sum(user => user.journey.cents())
   }
 
@@ -63,9 +63,10 @@ pub fn draw_up(policy: Policy, users: [User]) -> Statement {
   var entries = debt_entries(policy, charges.list(policy, users))
   spec owed = sum_of(entries, :owed)
   for done, user in users {
-    invariant sum_of(entries, :new_users) == users[..done].sum(each => each.journey.times_in(:new))
+    invariant sum_of(entries, :new_users)
+      == users[..done].sum(each => each.journey.times_in(:new, :all_time))
     invariant sum_of(entries, :win_backs)
-      == users[..done].sum(each => each.journey.times_in(:won_back))
+      == users[..done].sum(each => each.journey.times_in(:won_back, :all_time))
     invariant sum_of(entries, :revenue) == users[..done].sum(each => each.journey.cents())
     invariant sum_of(entries, :owed) == owed
 
@@ -93,8 +94,8 @@ fn debt_entries(policy: Policy, all: [Charge]) -> List<Line> {
 }
 
 fn entries_for(policy: Policy, user: Journey) -> List<Line> {
-  claim sum_of(result, :new_users) == user.times_in(:new)
-  claim sum_of(result, :win_backs) == user.times_in(:won_back)
+  claim sum_of(result, :new_users) == user.times_in(:new, :all_time)
+  claim sum_of(result, :win_backs) == user.times_in(:won_back, :all_time)
   claim sum_of(result, :revenue) == user.cents() and sum_of(result, :owed) == 0
 
   turns = user.turns.map(turn => entry(policy, turn.at, turn.credit, Figures {

@@ -2,11 +2,12 @@
 import ./contest { Ruling }
 import ./events { Money }
 import ./journey { Journey, Purchase, Stage, Turn }
+import ./periods { Period }
 
 pub data Total {
   new_users: Int = 0,
   win_backs: Int = 0,
-  users_held: Int = 0,  // The users whose credit it has at the end, including dormant ones.
+  users_held: Int = 0,  // The period's users whose credit it has at the end, even dormant ones.
   rejected_ads: Int = 0,
   purchases: Int = 0,
   revenue: Money = 0,
@@ -42,65 +43,83 @@ internal fn Totals.new() -> Totals { Totals {} }
 pub fn Totals.of(self, credit: Text?) -> Total { @by_credit.get(credit) else Total {} }
 
 // What one user adds to a figure of a campaign's total.
-pub spec fn share(user: Journey, credit: Text?, figure: Figure) -> Int {
+pub spec fn share(user: Journey, period: Period, credit: Text?, figure: Figure) -> Int {
   opaque
-  from_purchases(user.purchases, credit, figure)
-    + from_turns(user.turns, credit, figure)
-    + from_rulings(user.all_rulings(), credit, figure)
-    + Int(figure is :users_held and user.turns.last() is some(turn) and turn.credit == credit)
+  from_purchases(user.purchases, period, credit, figure)
+    + from_turns(user.turns, period, credit, figure)
+    + from_rulings(user.all_rulings(), period, credit, figure)
+    + Int(
+      figure is :users_held
+        and user.has_event_in(period)
+        and user.turns.last() is some(turn)
+        and turn.credit == credit
+    )
 }
 
-spec fn from_purchases(purchases: [Purchase], credit: Text?, figure: Figure) -> Int {
+spec fn from_purchases(
+  purchases: [Purchase],
+  period: Period,
+  credit: Text?,
+  figure: Figure,
+) -> Int {
   match figure {
-    :purchases => purchases.count(each => each.credit == credit)
-    :cents => purchases.sum(each => if each.credit == credit { each.amount.units } else { 0 })
+    :purchases => purchases.count(each => period.has(each.at) and each.credit == credit)
+    :cents => purchases.sum(each => if each.credit == credit { each.cents_in(period) } else { 0 })
     else => 0
   }
 }
 
-spec fn from_turns(turns: [Turn], credit: Text?, figure: Figure) -> Int {
+spec fn from_turns(turns: [Turn], period: Period, credit: Text?, figure: Figure) -> Int {
   match figure {
-    :new_users => turns.count(turn => turn.stage is :new and turn.credit == credit)
-    :win_backs => turns.count(turn => turn.stage is :won_back and turn.credit == credit)
+    :new_users =>
+      turns.count(turn => period.has(turn.at) and turn.stage is :new and turn.credit == credit)
+    :win_backs =>
+      turns.count(turn => period.has(turn.at) and turn.stage is :won_back and turn.credit == credit)
     else => 0
   }
 }
 
-spec fn from_rulings(rulings: [Ruling], credit: Text?, figure: Figure) -> Int {
+spec fn from_rulings(rulings: [Ruling], period: Period, credit: Text?, figure: Figure) -> Int {
   if figure is not :rejected_ads { return 0 }
-  rulings.count(ruling => credit == ruling.ad.campaign and ruling.verdict is not :won(_) | :pending)
+  rulings.count(
+    ruling => period.has(ruling.ad.at)
+      and credit == ruling.ad.campaign
+      and ruling.verdict is not :won(_) | :pending
+  )
 }
 
 internal spec fn Totals.gain(self, before: Totals, credit: Text?, figure: Figure) -> Int {
   @of(credit).figure(figure) - before.of(credit).figure(figure)
 }
 
-internal fn Totals.add_user(edit self, user: Journey) {
-  claim fails == (old @overall.revenue.units + user.cents() > Int.max_value())
+internal fn Totals.add_user(edit self, user: Journey, period: Period) {
+  claim fails == (old @overall.revenue.units + user.cents_in(period) > Int.max_value())
   claim if succeeds {
-    @overall.revenue.units == old @overall.revenue.units + user.cents()
-      and @overall.new_users == old @overall.new_users + user.times_in(:new)
-      and @overall.win_backs == old @overall.win_backs + user.times_in(:won_back)
+    @overall.revenue.units == old @overall.revenue.units + user.cents_in(period)
+      and @overall.new_users == old @overall.new_users + user.times_in(:new, period)
+      and @overall.win_backs == old @overall.win_backs + user.times_in(:won_back, period)
   }
 
   // Each purchase, user and rejection goes to its own campaign, and to no other.
   claim if succeeds {
     every credit: Text? {
       every figure: Figure {
-        @gain(old self, credit, figure) == share(user, credit, figure)
+        @gain(old self, credit, figure) == share(user, period, credit, figure)
       }
     }
   }
 
   for done, purchase in user.purchases {
     invariant @overall.revenue.units
-      == old @overall.revenue.units + user.purchases[..done].sum(each => each.amount.units)
+      == old @overall.revenue.units + user.purchases[..done].sum(each => each.cents_in(period))
     invariant every credit: Text? {
       every figure: Figure {
-        @gain(old self, credit, figure) == from_purchases(user.purchases[..done], credit, figure)
+        @gain(old self, credit, figure)
+          == from_purchases(user.purchases[..done], period, credit, figure)
       }
     }
 
+    if not period.has(purchase.at) { continue }
     @add(purchase.credit, Total { purchases: 1, revenue: purchase.amount })
   }
 
@@ -108,10 +127,12 @@ internal fn Totals.add_user(edit self, user: Journey) {
   for done, turn in user.turns {
     invariant every credit: Text? {
       every figure: Figure {
-        @gain(before_turns, credit, figure) == from_turns(user.turns[..done], credit, figure)
+        @gain(before_turns, credit, figure)
+          == from_turns(user.turns[..done], period, credit, figure)
       }
     }
 
+    if not period.has(turn.at) { continue }
     match turn.stage {
       :new => @add(turn.credit, Total { new_users: 1 })
       :won_back => @add(turn.credit, Total { win_backs: 1 })
@@ -124,14 +145,18 @@ internal fn Totals.add_user(edit self, user: Journey) {
   for done, ruling in rulings {
     invariant every credit: Text? {
       every figure: Figure {
-        @gain(before_rulings, credit, figure) == from_rulings(rulings[..done], credit, figure)
+        @gain(before_rulings, credit, figure)
+          == from_rulings(rulings[..done], period, credit, figure)
       }
     }
 
+    if not period.has(ruling.ad.at) { continue }
     if ruling.verdict.is_rejection() { @add(ruling.ad.campaign, Total { rejected_ads: 1 }) }
   }
 
-  if user.stage() is not none { @add(user.credit(), Total { users_held: 1 }) }
+  if user.has_event_in(period) and user.stage() is not none {
+    @add(user.credit(), Total { users_held: 1 })
+  }
 }
 
 fn Totals.add(edit self, credit: Text?, more: Total) {

@@ -87,5 +87,5 @@ pub fn charges(terms: Policy, log: [Event], as_of: Moment) -> List<Charge>
 // Replays the events, and says what each network claimed, won and is owed, month by month.
 pub fn statement(terms: Policy, log: [Event], as_of: Moment) -> Statement
     fails UnknownCampaign | RevenueTooLarge | OwedTooLarge {
-  statements.draw_up(terms, replay(terms, log, as_of).users)
+  statements.draw_up(terms, replay(terms, log, as_of).users, :all_time)
 }

@@ -4,6 +4,7 @@ import ./credit { User }
 import ./events { Price }
 import ./journey { Purchase, Turn }
 import ./months { Month }
+import ./periods { Period }
 import ./policy { Policy }
 
 // What a charge is for.
@@ -53,6 +54,13 @@ pub fn list(policy: Policy, users: [User]) -> List<Charge> {
 
   all.sort_by(charge => charge.order())
   apply_caps(policy, all)
+}
+
+// The period is picked out last, since the charges before it have used up part of their caps.
+pub fn list_for(policy: Policy, users: [User], period: Period) -> List<Charge> {
+  var all = list(policy, users)
+  all.retain(charge => period.has(charge.at))
+  all
 }
 
 spec fn is_uncapped(charge: Charge) -> Bool {

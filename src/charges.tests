@@ -12,8 +12,8 @@ fn with_fees() -> Policy {
 }
 
 // Each charge as of a day, as "day user item price owed status".
-fn summary(terms: Policy, log: [Event], now: Int) -> List<Text> {
-  list(terms, credit.replay(terms, log, day(now)).users).map(charge => {
+fn summary(terms: Policy, log: [Event], now: Int, period: Period = :all_time) -> List<Text> {
+  list_for(terms, credit.replay(terms, log, day(now)).users, period).map(charge => {
     days = (charge.at - day(0)).seconds() / 86_400
     "{days} {charge.user} {charge.item.name} {charge.price} {charge.owed} {charge.status.name}"
   })
@@ -125,4 +125,21 @@ test "only what's owed has to fit in 64 bits" {
   expect summary(with_cap(most, most), log, 364).size == 3
   expect summary(with_cap(most, most), log, 365) fails OwedTooLarge {}
   expect summary(with_cap(most, none), log, 0) fails OwedTooLarge {}
+}
+
+test "a period that begins in the middle of a month gets no new cap" {
+  log = active_on(1, "ann") + active_on(15, "bob")
+  expect summary(with_cap(3, 4), log, 20, :since(day(15))) == ["15 bob new_user 3.00 1.00 capped"]
+}
+
+test "a fee is in the period when it's settled, wherever its install is" {
+  log = install_on(0) + install_on(1, "bob") + [on(10, :session, "bob")] + install_on(9, "cho")
+  expect summary(with_fees(), log, 30, :since(day(10)))
+    == ["10 bob new_user 3.00 3.00 due", "30 ann new_user 3.00 0.00 waived"]
+}
+
+test "a total owed that doesn't fit is refused, even if it's before the period" {
+  terms = with_cap(Money.units(Int.max_value()), none)
+  log = active_on(0, "ann") + active_on(0, "bob")
+  expect summary(terms, log, 99, :since(day(99))) fails OwedTooLarge {}
 }

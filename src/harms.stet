@@ -4,10 +4,11 @@ part proofs/harms
 
 import ./charges
 import ./contest { Ad }
-import ./credit { User, history_of, replay }
+import ./credit { User, history_of, replay, replay_for }
 import ./events { Event }
 import ./journey { Purchase, Turn }
 import ./months { Month }
+import ./periods { Period }
 import ./policy { Policy }
 import ./rules { History, ad_of, turn_at }
 import ./statement
@@ -189,14 +190,19 @@ pub proof fn no_cap_is_passed(policy: Policy, users: [User], campaign: Text, mon
 }
 
 // The statement's lines add up to the totals and the charges, with nothing lost or made up.
-pub proof fn no_statement_is_out_of_balance(policy: Policy, log: [Event], as_of: Moment) {
-  claim if replay(policy, log, as_of) returns report
-      and statement.draw_up(policy, report.users) returns monthly {
+pub proof fn no_statement_is_out_of_balance(
+  policy: Policy,
+  log: [Event],
+  period: Period,
+  as_of: Moment,
+) {
+  claim if replay_for(policy, log, period, as_of) returns report
+      and statement.draw_up(policy, report.users, period) returns monthly {
     monthly.lines.sum(line => line.figures.new_users) == report.totals.overall.new_users
       and monthly.lines.sum(line => line.figures.win_backs) == report.totals.overall.win_backs
       and monthly.lines.sum(line => line.figures.revenue.units)
         == report.totals.overall.revenue.units
-      and charges.list(policy, report.users) returns all
+      and charges.list_for(policy, report.users, period) returns all
       and monthly.lines.sum(line => line.figures.owed.units) == all.sum(charge => charge.owed.units)
   }
 }

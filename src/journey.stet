@@ -41,6 +41,14 @@ pub fn Journey.has_event_in(self, period: Period) -> Bool {
   @last_event is some(at) and period.has(at)
 }
 
+pub fn Journey.turns_in(self, period: Period) -> List<Turn> {
+  @turns.filter(turn => period.has(turn.at))
+}
+
+pub fn Journey.purchases_in(self, period: Period) -> List<Purchase> {
+  @purchases.filter(purchase => period.has(purchase.at))
+}
+
 // Returns the ad that would take the credit if the user installed or came back right now.
 pub fn Journey.front_runner(self) -> Ad? { @waiting[try contest.find_winner(@waiting, @as_of)] }
 

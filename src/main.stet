@@ -58,7 +58,7 @@ fn sheet_for(command: Command, terms: Policy, report: Report) -> Sheet {
     :turns(_) => sheets.turns_sheet(report.users)
     :purchases(_) => sheets.purchases_sheet(report.users)
     :charges(_) => sheets.charges_sheet(terms, charges.list(terms, report.users))
-    :statement(_) => sheets.statement_sheet(statement.draw_up(terms, report.users))
+    :statement(_) => sheets.statement_sheet(statement.draw_up(terms, report.users, :all_time))
   }
 }
 

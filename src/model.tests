@@ -5,6 +5,7 @@ import ./contest { Verdict }
 import ./credit { Report }
 import ./events { Action, Event, Money, Price }
 import ./journey { Stage, Turn }
+import ./periods { Period }
 import ./policy { Amount, Campaign, Percent, Policy, Span }
 import ./totals { Total }
 
@@ -52,6 +53,13 @@ pub data Row { at: Int, person: Person, kind: Kind, campaign: Name, cents: u8 }
 data RowOnTick { tick: Tick, person: Person, kind: Kind, campaign: Name, cents: u8 }
 
 pub fn moment(micros: Int) -> Moment { Moment.epoch() + 1us * micros }
+
+// `from` is the start of the report's period, if it has one.
+pub fn is_counted(at: Int, from: Int?) -> Bool { not (from is some(start) and at < start) }
+
+pub fn period_from(from: Int?) -> Period {
+  if from is some(start) { :since(moment(start)) } else { :all_time }
+}
 
 pub fn Rules.time_of(self, tick: Int) -> Int { @era.micros + tick * @scale.micros }
 
@@ -231,7 +239,7 @@ pub fn Rules.policy(self) -> Policy {
   Policy { inactivity: @span(@inactivity), campaigns }
 }
 
-pub fn replay_rows(rules: Rules, rows: [Row], now: Int) -> Report {
+pub fn replay_rows(rules: Rules, rows: [Row], now: Int, from: Int? = none) -> Report {
   log = rows.map(row => {
     action: Action = match row.kind {
       :view => :view(row.campaign.name)
@@ -244,7 +252,7 @@ pub fn replay_rows(rules: Rules, rows: [Row], now: Int) -> Report {
     Event { at: moment(row.at), user: row.person.name, action }
   })
 
-  credit.replay(rules.policy(), log, moment(now))
+  credit.replay_for(rules.policy(), log, period_from(from), moment(now))
 }
 
 // Has a model for each person with an event by `now`.
@@ -317,6 +325,14 @@ pub fn ragged_rows(rules: Rules, seed: u32) -> List<Row> {
     shifts = [0, -1, 1, rng.below(rules.scale.micros)]
     Row { ..row, at: row.at + shifts[rng.below(4)] }
   })
+}
+
+// A start for a period, no later than `now`. It's at an event, or a lapse that could follow it, or
+// a microsecond to one side.
+pub fn some_start(rules: Rules, rows: [Row], now: Int, seed: u32) -> Int {
+  var rng = random.new(~seed)
+  at = rows[rng.below(rows.size)].at + rng.below(2) * rules.period()
+  min(at + rng.below(3) - 1, now)
 }
 
 test "it agrees on events and reports that are between ticks" (rules: Rules, seed: u32, now: Tick) {

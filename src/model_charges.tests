@@ -1,7 +1,7 @@
 // A slow model of the charges and the statement, in whole cents, written from the rules in
 // README.md.
 import time
-import ./model { Model, Name, Rules, moment }
+import ./model { Model, Name, Rules, is_counted, moment }
 
 pub data Bill {
   at: Moment,
@@ -61,7 +61,7 @@ fn shares_at(user: Model, at: Moment) -> List<Bill> {
   })
 }
 
-pub fn expected_charges(rules: Rules, models: [Model]) -> List<Bill> {
+pub fn expected_charges(rules: Rules, models: [Model], from: Int?) -> List<Bill> {
   var times = models
     .flat_map(user => user.turns().map(turn => turn.at) + user.rows.map(row => moment(row.at)))
     .sorted()
@@ -69,7 +69,9 @@ pub fn expected_charges(rules: Rules, models: [Model]) -> List<Bill> {
   bills = times
     .flat_map(at => models.flat_map(user => fees_at(user, at) + shares_at(user, at)))
     .filter(bill => bill.price > 0)
-  List.filled_by(bills.size, i => after_cap(rules, bills[i], bills[..i]))
+  List
+    .filled_by(bills.size, i => after_cap(rules, bills[i], bills[..i]))
+    .filter(bill => is_counted(bill.at.micros(), from))
 }
 
 fn after_cap(rules: Rules, bill: Bill, earlier: [Bill]) -> Bill {
@@ -88,13 +90,13 @@ fn after_cap(rules: Rules, bill: Bill, earlier: [Bill]) -> Bill {
 // The figures are claimed, new, won back, revenue and owed.
 pub data MonthRow { month: Text, network: Text?, figures: [Int; 5] }
 
-pub fn expected_statement(rules: Rules, models: [Model]) -> List<MonthRow> {
-  bills = expected_charges(rules, models)
+pub fn expected_statement(rules: Rules, models: [Model], from: Int?) -> List<MonthRow> {
+  bills = expected_charges(rules, models, from)
   var months = models.flat_map(user => user.rows.map(row => month_of(moment(row.at)))).sorted()
   months.dedup()
   networks: List<Text?> = ["net-a", "net-b", "net-c", none]
   rows = months.flat_map(
-    month => networks.map(network => month_row(rules, models, bills, month, network))
+    month => networks.map(network => month_row(rules, models, bills, from, month, network))
   )
   rows.filter(row => row.figures != [0; 5])
 }
@@ -103,11 +105,19 @@ fn network_of(rules: Rules, credit: Text?) -> Text? {
   rules.network(try Name.from_name(try credit))
 }
 
-fn month_row(rules: Rules, models: [Model], bills: [Bill], month: Str, network: Text?) -> MonthRow {
+fn month_row(
+  rules: Rules,
+  models: [Model],
+  bills: [Bill],
+  from: Int?,
+  month: Str,
+  network: Text?,
+) -> MonthRow {
   var claimed = 0, new_users = 0, win_backs = 0, revenue = 0
   for user in models {
     for turn in user.turns()
         .filter(turn => turn.stage is :new | :won_back and month_of(turn.at) == month) {
+      if not is_counted(turn.at.micros(), from) { continue }
       if user.eligible_ads(turn.at.micros()).any(ad => network == rules.network(ad.campaign)) {
         claimed += 1
       }
@@ -117,7 +127,9 @@ fn month_row(rules: Rules, models: [Model], bills: [Bill], month: Str, network: 
     }
 
     for row in user.rows.filter(
-      row => row.kind is :purchase and month_of(moment(row.at)) == month
+      row => row.kind is :purchase
+        and month_of(moment(row.at)) == month
+        and is_counted(row.at, from)
     ) {
       if network_of(rules, user.credit_at(row.at)) == network { revenue += row.cents }
     }

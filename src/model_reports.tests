@@ -76,7 +76,7 @@ pub fn expected_rows(
         user.credit_at(row.at) else "(none)",
       ])
     )
-    :charges => model_charges.expected_charges(rules, models).map(bill => [
+    :charges => model_charges.expected_charges(rules, models, none).map(bill => [
       time_text(bill.at),
       bill.user,
       bill.campaign.name,
@@ -91,7 +91,7 @@ pub fn expected_rows(
 }
 
 fn statement_rows(rules: Rules, models: [Model], is_table: Bool) -> List<List<Text>> {
-  months = model_charges.expected_statement(rules, models)
+  months = model_charges.expected_statement(rules, models, none)
   var rows = months.map(row => statement_row(row.month, row.network else "(none)", row.figures))
   sums = List.filled_by(5, i => months.sum(row => row.figures[i]))
   if is_table { rows.push(statement_row("(all)", "", sums)) }

@@ -5,6 +5,7 @@ import ./credit { User }
 import ./events { Price }
 import ./journey { Journey }
 import ./months { Month }
+import ./periods { Period }
 import ./policy { Policy }
 import ./totals { RevenueTooLarge, add_counts }
 
@@ -44,33 +45,33 @@ fn Line.order(self) -> (Month, Bool, Str) {
 }
 
 // The users were replayed under this policy.
-pub fn draw_up(policy: Policy, users: [User]) -> Statement {
+pub fn draw_up(policy: Policy, users: [User], period: Period) -> Statement {
   claim if succeeds {
     every column: Column { result.overall.of(column) == sum_of(result.lines, column) }
   }
 
   claim if succeeds {
-    result.overall.new_users == users.sum(user => user.journey.times_in(:new, :all_time))
-      and result.overall.win_backs == users.sum(user => user.journey.times_in(:won_back, :all_time))
-      and result.overall.revenue.units == users.sum(user => user.journey.cents())
+    result.overall.new_users == users.sum(user => user.journey.times_in(:new, period))
+      and result.overall.win_backs == users.sum(user => user.journey.times_in(:won_back, period))
+      and result.overall.revenue.units == users.sum(user => user.journey.cents_in(period))
   }
 
   claim if succeeds {
-    charges.list(policy, users) returns all
+    charges.list_for(policy, users, period) returns all
       and result.overall.owed.units == all.sum(charge => charge.owed.units)
   }
 
-  var entries = debt_entries(policy, charges.list(policy, users))
+  var entries = debt_entries(policy, charges.list_for(policy, users, period))
   spec owed = sum_of(entries, :owed)
   for done, user in users {
     invariant sum_of(entries, :new_users)
-      == users[..done].sum(each => each.journey.times_in(:new, :all_time))
+      == users[..done].sum(each => each.journey.times_in(:new, period))
     invariant sum_of(entries, :win_backs)
-      == users[..done].sum(each => each.journey.times_in(:won_back, :all_time))
-    invariant sum_of(entries, :revenue) == users[..done].sum(each => each.journey.cents())
+      == users[..done].sum(each => each.journey.times_in(:won_back, period))
+    invariant sum_of(entries, :revenue) == users[..done].sum(each => each.journey.cents_in(period))
     invariant sum_of(entries, :owed) == owed
 
-    entries.append(entries_for(policy, user.journey))
+    entries.append(entries_for(policy, user.journey, period))
   }
 
   add_up(entries)
@@ -93,30 +94,32 @@ fn debt_entries(policy: Policy, all: [Charge]) -> List<Line> {
   all.map(charge => entry(policy, charge.at, charge.campaign, Figures { owed: charge.owed }))
 }
 
-fn entries_for(policy: Policy, user: Journey) -> List<Line> {
-  claim sum_of(result, :new_users) == user.times_in(:new, :all_time)
-  claim sum_of(result, :win_backs) == user.times_in(:won_back, :all_time)
-  claim sum_of(result, :revenue) == user.cents() and sum_of(result, :owed) == 0
+fn entries_for(policy: Policy, user: Journey, period: Period) -> List<Line> {
+  claim sum_of(result, :new_users) == user.times_in(:new, period)
+  claim sum_of(result, :win_backs) == user.times_in(:won_back, period)
+  claim sum_of(result, :revenue) == user.cents_in(period) and sum_of(result, :owed) == 0
 
-  turns = user.turns.map(turn => entry(policy, turn.at, turn.credit, Figures {
+  turns = user.turns_in(period).map(turn => entry(policy, turn.at, turn.credit, Figures {
     new_users: Int(turn.stage is :new),
     win_backs: Int(turn.stage is :won_back),
   }))
 
-  purchases = user.purchases.map(purchase => entry(policy, purchase.at, purchase.credit, Figures {
-    revenue: purchase.amount,
-  }))
+  purchases = user.purchases_in(period)
+    .map(purchase => entry(policy, purchase.at, purchase.credit, Figures {
+      revenue: purchase.amount,
+    }))
 
-  turns + purchases + claim_entries(policy, user.rulings())
+  turns + purchases + claim_entries(policy, user.rulings(), period)
 }
 
-// A network claims a turn once, however many eligible ads it had there.
-fn claim_entries(policy: Policy, rulings: [Ruling]) -> List<Line> {
+// A network claims a turn once, however many eligible ads it had there. The ads may be from before
+// the period.
+fn claim_entries(policy: Policy, rulings: [Ruling], period: Period) -> List<Line> {
   claim every column: Column { column is :claimed or sum_of(result, column) == 0 }
 
   var claims = Set<(Moment, Text)>()
   for ruling in rulings {
-    if ruling.verdict is :won(turn) | :beaten(turn, _, _) {
+    if ruling.verdict is :won(turn) | :beaten(turn, _, _) and period.has(turn) {
       claims.add((turn, policy.terms_of(ruling.ad.campaign).network))
     }
   }

@@ -2,18 +2,19 @@ import random
 import time
 import ./model { Row, Rules, moment, ragged_rows, replay_rows }
 import ./model_charges { MonthRow }
+import ./samples { day, on, sample_policy }
 
 // Sixteen ticks then take in three or four months, or the microseconds around one month's end.
 fn across_months(drawn: Rules) -> List<Rules> {
   [Rules { ..drawn, scale: :five_days }, Rules { ..drawn, scale: :microsecond, era: :before_epoch }]
 }
 
-fn statement_at(rules: Rules, rows: [Row], now: Int) -> Statement {
-  draw_up(rules.policy(), replay_rows(rules, rows, now).users)
+fn statement_at(rules: Rules, rows: [Row], now: Int, from: Int? = none) -> Statement {
+  draw_up(rules.policy(), replay_rows(rules, rows, now).users, model.period_from(from))
 }
 
-fn charges_at(rules: Rules, rows: [Row], now: Int) -> List<Charge> {
-  charges.list(rules.policy(), replay_rows(rules, rows, now).users)
+fn charges_at(rules: Rules, rows: [Row], now: Int, from: Int? = none) -> List<Charge> {
+  charges.list_for(rules.policy(), replay_rows(rules, rows, now).users, model.period_from(from))
 }
 
 // Has more purchases than the model's rows usually do, so that shares tie and caps fill.
@@ -24,25 +25,30 @@ fn spending_rows(rules: Rules, seed: u32) -> List<Row> {
     .map(row => Row { ..row, kind: :purchase, cents: 255 - row.cents })
 }
 
+fn expect_agreement(rules: Rules, rows: [Row], now: Int, from: Int?) {
+  models = model.models_of(rules, rows, now)
+  expect charges_at(rules, rows, now, from).map(
+    each => (
+      each.at,
+      each.user,
+      each.campaign,
+      each.price.units,
+      each.owed.units,
+      Text(each.status.name),
+    )
+  )
+    == model_charges.expected_charges(rules, models, from).map(
+      each => (each.at, each.user, Text(each.campaign.name), each.price, each.owed, each.status)
+    )
+  expect statement_at(rules, rows, now, from).lines.map(in_cents)
+    == model_charges.expected_statement(rules, models, from)
+}
+
 test "the charges and the statement agree with the model" (drawn: Rules, seed: u32) {
   for rules in across_months(drawn) {
     (rows, now) = (spending_rows(rules, seed), rules.time_of(15))
-    models = model.models_of(rules, rows, now)
-    expect charges_at(rules, rows, now).map(
-      each => (
-        each.at,
-        each.user,
-        each.campaign,
-        each.price.units,
-        each.owed.units,
-        Text(each.status.name),
-      )
-    )
-      == model_charges.expected_charges(rules, models).map(
-        each => (each.at, each.user, Text(each.campaign.name), each.price, each.owed, each.status)
-      )
-    expect statement_at(rules, rows, now).lines.map(in_cents)
-      == model_charges.expected_statement(rules, models)
+    expect_agreement(rules, rows, now, none)
+    expect_agreement(rules, rows, now, model.some_start(rules, rows, now, seed))
   }
 }
 
@@ -95,4 +101,12 @@ test "the lines add up to the totals and the charges" (drawn: Rules, seed: u32) 
     expect monthly.lines.sum(line => line.figures.owed.units)
       == charges_at(rules, rows, now).sum(charge => charge.owed.units)
   }
+}
+
+test "a claim counts at its install, even if the ad was before the period" {
+  log = [on(0, :click("search")), on(1, :click("social")), on(2, :install)]
+  users = credit.replay(sample_policy(), log, day(3)).users
+  expect draw_up(sample_policy(), users, :since(day(2))).overall
+    == Figures { claimed: 2, new_users: 1 }
+  expect draw_up(sample_policy(), users, :since(day(3))).lines.is_empty()
 }

@@ -60,6 +60,13 @@ pub fn Journey.rulings(self) -> List<Ruling> {
   @settled + @waiting.map(ad => ruling_so_far(ad, @as_of))
 }
 
+// A ruling belongs to the time of its ad, whenever the verdict was reached.
+pub fn Journey.rulings_in(self, period: Period) -> List<Ruling> {
+  var all = @rulings()
+  all.retain(ruling => period.has(ruling.ad.at))
+  all
+}
+
 // What `rulings` returns, for claims to use.
 pub spec fn Journey.all_rulings(self) -> [Ruling] {
   @settled + @waiting.map(ad => ruling_so_far(ad, @as_of))

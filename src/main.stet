@@ -6,6 +6,7 @@ import ./charges { OwedTooLarge }
 import ./credit { Report }
 import ./event_file { When }
 import ./journey { UnknownCampaign }
+import ./periods { Period, StartTooLate }
 import ./policy { Policy }
 import ./sheets { Sheet }
 import ./statement
@@ -24,15 +25,19 @@ type Command =
 data Options {
   policy: cli.File,  // the windows, priorities and inactivity period, in JSON
   events: cli.File,  // the events, in CSV
+  from: When?,       // leave earlier activity out of the report
   at: When?,         // report as of this time, and not the last event's
   csv: Bool,         // print CSV for a script, and not a table
 }
 
 Command is cli.Cli
-Options is cli.Cli { policy as "POLICY", events as "EVENTS", at as "--at TIME" }
+
+Options is cli.Cli {
+  policy as "POLICY", events as "EVENTS", from as "--from TIME", at as "--at TIME"
+}
 
 // Each case holds the message for the user.
-type Failure = bad_input(Text) | read_failed(Text) | write_failed(Text)
+type Failure = bad_input(Text) | bad_option(Text) | read_failed(Text) | write_failed(Text)
 
 fn Command.options(self) -> Options {
   match self {
@@ -50,15 +55,15 @@ fn read_text(file: cli.File) -> Text {
   io.read_text(file.path()) catch e { fail Failure.read_failed("{e}") }
 }
 
-fn sheet_for(command: Command, terms: Policy, report: Report) -> Sheet {
+fn sheet_for(command: Command, terms: Policy, report: Report, period: Period) -> Sheet {
   match command {
     :totals(_) => sheets.totals_sheet(terms, report)
-    :users(_) => sheets.users_sheet(report.users)
-    :claims(_) => sheets.claims_sheet(terms, report.users)
-    :turns(_) => sheets.turns_sheet(report.users)
-    :purchases(_) => sheets.purchases_sheet(report.users)
-    :charges(_) => sheets.charges_sheet(terms, charges.list(terms, report.users))
-    :statement(_) => sheets.statement_sheet(statement.draw_up(terms, report.users, :all_time))
+    :users(_) => sheets.users_sheet(report.users, period)
+    :claims(_) => sheets.claims_sheet(terms, report.users, period)
+    :turns(_) => sheets.turns_sheet(report.users, period)
+    :purchases(_) => sheets.purchases_sheet(report.users, period)
+    :charges(_) => sheets.charges_sheet(terms, charges.list_for(terms, report.users, period))
+    :statement(_) => sheets.statement_sheet(statement.draw_up(terms, report.users, period))
   }
 }
 
@@ -81,15 +86,18 @@ fn render(command: Command) -> Text {
   as_of = options.at?.moment
     else log.max_by(event => event.at)?.at
     else fail Failure.bad_input("events: there are none, so give a time with --at")
-  report = credit.replay(terms, log, as_of) catch e {
+  period: Period = if options.from is some(start) { :since(start.moment) } else { :all_time }
+  end = When { moment: as_of }
+  report = credit.replay_for(terms, log, period, as_of) catch e {
     fail Failure.bad_input(match e {
+      StartTooLate(_) => fail Failure.bad_option("--from is later than the report's time, {end}")
       UnknownCampaign(unknown) => "events: the policy has no campaign named \"{unknown.name}\""
       RevenueTooLarge(_) => "events: the purchases add up to more than can be counted"
     })
   }
 
   // This is apart from the replay, so that the events are freed before the sheet is made.
-  sheet = sheet_for(command, terms, report) catch e {
+  sheet = sheet_for(command, terms, report, period) catch e {
     match e {
       OwedTooLarge(_) => fail Failure.bad_input("the charges add up to more than can be counted")
       RevenueTooLarge(_) => panic("the same purchases were just added up")
@@ -97,7 +105,8 @@ fn render(command: Command) -> Text {
   }
 
   if options.csv { return sheet.to_csv() }
-  "As of {When { moment: as_of }}\n\n" + sheet.to_table()
+  title = if options.from is some(start) { "From {start} to {end}" } else { "As of {end}" }
+  "{title}\n\n" + sheet.to_table()
 }
 
 fn run(command: Command) {
@@ -117,7 +126,7 @@ fn main() -> u8 {
   run(command) catch failure {
     return match failure {
       :bad_input(message) => report_error(1, message)
-      :read_failed(message) => report_error(2, message)
+      :bad_option(message) | :read_failed(message) => report_error(2, message)
       :write_failed(message) => report_error(3, message)
     }
   }

@@ -7,6 +7,7 @@ import ./contest { Ad, Defeat, Ruling }
 import ./credit { Report, User }
 import ./event_file { When }
 import ./journey { Journey, Stage }
+import ./periods { Period }
 import ./policy { Policy, Span }
 import ./statement { Figures, Statement }
 import ./totals { Total }
@@ -79,7 +80,7 @@ fn total_cells(name: Str, network: Str, total: Total) -> List<Text> {
   ]
 }
 
-pub fn users_sheet(users: [User]) -> Sheet {
+pub fn users_sheet(users: [User], period: Period) -> Sheet {
   Sheet {
     columns: [
       words("user"),
@@ -88,15 +89,23 @@ pub fn users_sheet(users: [User]) -> Sheet {
       words("can change"),
       words("front runner"),
     ],
-    rows: users.map(user => [
-      user.id,
-      user.journey.stage().map(stage_cell) else "not installed",
-      credit_cell(user.journey.credit()),
-      next_change(user.journey),
-      user.journey.front_runner().map(ad => "{ad.campaign} until {time_cell(ad.window_end())}")
-        else "",
-    ]),
+    rows: users.filter_map(user => if user.journey.has_event_in(period) {
+      user_cells(user)
+    } else {
+      none
+    }),
   }
+}
+
+fn user_cells(user: User) -> List<Text> {
+  [
+    user.id,
+    user.journey.stage().map(stage_cell) else "not installed",
+    credit_cell(user.journey.credit()),
+    next_change(user.journey),
+    user.journey.front_runner().map(ad => "{ad.campaign} until {time_cell(ad.window_end())}")
+      else "",
+  ]
 }
 
 fn next_change(followed: Journey) -> Text {
@@ -108,10 +117,10 @@ fn next_change(followed: Journey) -> Text {
   }
 }
 
-pub fn turns_sheet(users: [User]) -> Sheet {
+pub fn turns_sheet(users: [User], period: Period) -> Sheet {
   Sheet {
     columns: [words("user"), words("time"), words("stage"), words("credit")],
-    rows: users.flat_map(user => user.journey.turns.map(turn => [
+    rows: users.flat_map(user => user.journey.turns_in(period).map(turn => [
       user.id,
       time_cell(turn.at),
       stage_cell(turn.stage),
@@ -120,10 +129,10 @@ pub fn turns_sheet(users: [User]) -> Sheet {
   }
 }
 
-pub fn purchases_sheet(users: [User]) -> Sheet {
+pub fn purchases_sheet(users: [User], period: Period) -> Sheet {
   Sheet {
     columns: [words("user"), words("time"), numbers("amount"), words("credit")],
-    rows: users.flat_map(user => user.journey.purchases.map(purchase => [
+    rows: users.flat_map(user => user.journey.purchases_in(period).map(purchase => [
       user.id,
       time_cell(purchase.at),
       "{purchase.amount}",
@@ -132,7 +141,7 @@ pub fn purchases_sheet(users: [User]) -> Sheet {
   }
 }
 
-pub fn claims_sheet(policy: Policy, users: [User]) -> Sheet {
+pub fn claims_sheet(policy: Policy, users: [User], period: Period) -> Sheet {
   Sheet {
     columns: [
       words("user"),
@@ -143,12 +152,12 @@ pub fn claims_sheet(policy: Policy, users: [User]) -> Sheet {
       words("verdict"),
       words("reason"),
     ],
-    rows: users.flat_map(user => claim_rows(policy, user)),
+    rows: users.flat_map(user => claim_rows(policy, user, period)),
   }
 }
 
-fn claim_rows(policy: Policy, user: User) -> List<List<Text>> {
-  (rulings, leader) = (user.journey.rulings(), user.journey.front_runner())
+fn claim_rows(policy: Policy, user: User, period: Period) -> List<List<Text>> {
+  (rulings, leader) = (user.journey.rulings_in(period), user.journey.front_runner())
 
   // Of two equal ads, only the first would win.
   lead = rulings.find_where(ruling => ruling.ad == leader)

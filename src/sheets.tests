@@ -14,7 +14,7 @@ test "the reasons that the example doesn't show" {
     on(1, :session, user: "cho"),
   ]
   report = credit.replay(sample_policy(), log, day(1))
-  expect claims_sheet(sample_policy(), report.users).rows.map(row => row[6]) == [
+  expect claims_sheet(sample_policy(), report.users, :all_time).rows.map(row => row[6]) == [
     "video has a higher priority",
     "best claim on the install or return at 1970-01-02T00:00:00Z",
     "repeats the ad that won",
@@ -26,10 +26,17 @@ test "the reasons that the example doesn't show" {
 
 test "a view that a click outlasts isn't told that it can win" {
   report = credit.replay(sample_policy(), [on(0, :click("search")), on(1, :view("video"))], day(1))
-  expect claims_sheet(sample_policy(), report.users).rows.map(row => row[6]) == [
+  expect claims_sheet(sample_policy(), report.users, :all_time).rows.map(row => row[6]) == [
     "can win an install or return before 1970-01-08T00:00:00Z",
     "its window is open until 1970-01-04T00:00:00Z, but an ad from search is ahead",
   ]
+}
+
+test "an ad from before the period can still be ahead" {
+  report = credit.replay(sample_policy(), [on(0, :click("search")), on(1, :view("video"))], day(1))
+  expect claims_sheet(sample_policy(), report.users, :since(day(1))).rows.map(row => row[6])
+    == ["its window is open until 1970-01-04T00:00:00Z, but an ad from search is ahead"]
+  expect users_sheet(report.users, :since(day(1))).rows[0][4] == "search until 1970-01-08T00:00:00Z"
 }
 
 test "what's said of a pending ad comes true" (rules: Rules, seed: u32, tick: Tick) {
@@ -37,7 +44,11 @@ test "what's said of a pending ad comes true" (rules: Rules, seed: u32, tick: Ti
   rows = model.ragged_rows(rules, seed)
     .filter(row => row.at <= now)
     .map(row => Row { ..row, person: :ann })
-  for i, cells in claims_sheet(rules.policy(), replay_rows(rules, rows, now).users).rows {
+  for i, cells in claims_sheet(
+    rules.policy(),
+    replay_rows(rules, rows, now).users,
+    :all_time,
+  ).rows {
     (verdict, reason) = (cells[5], cells[6])
     if verdict != "pending" { continue }
     [end] = reason.words().filter_map(word => time.parse(word.trim_suffix(",")))
@@ -69,6 +80,6 @@ test "a time past the last timestamp isn't shown as that timestamp" {
 
 test "an id can't break a row, or run as a formula" {
   report = credit.replay(sample_policy(), [on(0, :install, user: "=1,\n2")], day(0))
-  expect turns_sheet(report.users).to_table().lines().size == 2
-  expect csv.rows(turns_sheet(report.users).to_csv(), ',')[1][0] == "'=1,\n2"
+  expect turns_sheet(report.users, :all_time).to_table().lines().size == 2
+  expect csv.rows(turns_sheet(report.users, :all_time).to_csv(), ',')[1][0] == "'=1,\n2"
 }

@@ -179,8 +179,17 @@ pub fn Model.verdicts(self) -> List<(Text, Verdict)> {
   })
 }
 
-fn Model.purchases(self) -> List<(Int, Text?)> {
-  @rows.filter(row => row.kind is :purchase).map(row => (Int(row.cents), @credit_at(row.at)))
+pub fn Model.rows_from(self, from: Int?) -> List<Row> {
+  @rows.filter(row => is_counted(row.at, from))
+}
+
+// The rows are in time order, so these are the last of the ads.
+pub fn Model.ad_count(self, from: Int?) -> Size { @rows_from(from).count(row => row.is_ad()) }
+
+fn Model.purchases(self, from: Int? = none) -> List<(Int, Text?)> {
+  @rows_from(from)
+    .filter(row => row.kind is :purchase)
+    .map(row => (Int(row.cents), @credit_at(row.at)))
 }
 
 pub fn Model.dormant_from(self) -> Int? { (try @use_before(@now + 1)) + @rules.period() }
@@ -199,14 +208,21 @@ fn Model.reinstalls(self) -> Int {
   @rows.count(row => row.kind is :install) - @turns().count(turn => turn.stage is :new)
 }
 
-pub fn expected_total(models: [Model], credit: Text?) -> Total {
-  turns = models.flat_map(model => model.turns()).filter(turn => turn.credit == credit)
-  purchases = models.flat_map(model => model.purchases()).filter(purchase => purchase.1 == credit)
-  verdicts = models.flat_map(model => model.verdicts()).filter(verdict => credit == verdict.0)
+pub fn expected_total(models: [Model], credit: Text?, from: Int? = none) -> Total {
+  turns = models
+    .flat_map(model => model.turns())
+    .filter(turn => turn.credit == credit and is_counted(turn.at.micros(), from))
+  purchases =
+    models.flat_map(model => model.purchases(from)).filter(purchase => purchase.1 == credit)
+  verdicts = models
+    .flat_map(model => copy model.verdicts().last_items(model.ad_count(from)))
+    .filter(verdict => credit == verdict.0)
   Total {
     new_users: turns.count(turn => turn.stage is :new),
     win_backs: turns.count(turn => turn.stage is :won_back),
-    users_held: models.count(model => model.turns().last() is some(turn) and turn.credit == credit),
+    users_held: models
+      .filter(model => not model.rows_from(from).is_empty())
+      .count(model => model.turns().last() is some(turn) and turn.credit == credit),
     rejected_ads: verdicts.count(verdict => verdict.1 is not :won(_) | :pending),
     purchases: purchases.size,
     revenue: Money.units(purchases.sum(purchase => purchase.0)),
@@ -340,6 +356,21 @@ test "it agrees on events and reports that are between ticks" (rules: Rules, see
   for shift in -1..=1 { expect_agreement(rules, rows, rules.time_of(now) + shift) }
 
   expect_agreement(rules, rows, rules.time_of(16))
+}
+
+test "it agrees on a period's totals" (rules: Rules, seed: u32, tick: Tick) {
+  (rows, now) = (ragged_rows(rules, seed), rules.time_of(20 - tick))
+  from = some_start(rules, rows, now, seed)
+  (all, models) = (replay_rows(rules, rows, now, from).totals, models_of(rules, rows, now))
+  for name in Name.all {
+    expect all.of(name.name) == expected_total(models, name.name, from)
+  }
+
+  expect all.of(none) == expected_total(models, none, from)
+  expect all.overall.revenue.units
+    == rows
+      .filter(row => row.kind is :purchase and from <= row.at <= now)
+      .sum(row => Int(row.cents))
 }
 
 test "shuffling the events changes no credit" (rules: Rules, rows: List<RowOnTick>, seed: u32) {

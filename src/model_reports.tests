@@ -1,7 +1,7 @@
 // Writes the model's inputs as files, and says what each report should print for them.
 import time
 import ./contest { Verdict }
-import ./model { Model, Name, Row, Rules, expected_total, moment }
+import ./model { Model, Name, Row, Rules, expected_total, is_counted, moment }
 import ./model_charges
 import ./totals { Total }
 
@@ -56,27 +56,30 @@ pub fn expected_rows(
   report: ReportName,
   rules: Rules,
   models: [Model],
+  from: Int?,
   is_table: Bool,
 ) -> List<List<Text>> {
   match report {
-    :totals => total_rows(rules, models, is_table)
-    :users => models.map(user_row)
-    :claims => models.flat_map(claim_rows)
-    :turns => models.flat_map(user => user.turns().map(turn => [
-      user.id(),
-      time_text(turn.at),
-      turn.stage.name.replace("_", " "),
-      turn.credit else "(none)",
-    ]))
+    :totals => total_rows(rules, models, from, is_table)
+    :users => models.filter(user => not user.rows_from(from).is_empty()).map(user_row)
+    :claims => models.flat_map(user => copy claim_rows(user).last_items(user.ad_count(from)))
+    :turns => models.flat_map(
+      user => user.turns().filter(turn => is_counted(turn.at.micros(), from)).map(turn => [
+        user.id(),
+        time_text(turn.at),
+        turn.stage.name.replace("_", " "),
+        turn.credit else "(none)",
+      ])
+    )
     :purchases => models.flat_map(
-      user => user.rows.filter(row => row.kind is :purchase).map(row => [
+      user => user.rows_from(from).filter(row => row.kind is :purchase).map(row => [
         user.id(),
         time_text(moment(row.at)),
         money_text(row.cents),
         user.credit_at(row.at) else "(none)",
       ])
     )
-    :charges => model_charges.expected_charges(rules, models, none).map(bill => [
+    :charges => model_charges.expected_charges(rules, models, from).map(bill => [
       time_text(bill.at),
       bill.user,
       bill.campaign.name,
@@ -86,12 +89,12 @@ pub fn expected_rows(
       money_text(bill.owed),
       bill.status,
     ])
-    :statement => statement_rows(rules, models, is_table)
+    :statement => statement_rows(rules, models, from, is_table)
   }
 }
 
-fn statement_rows(rules: Rules, models: [Model], is_table: Bool) -> List<List<Text>> {
-  months = model_charges.expected_statement(rules, models, none)
+fn statement_rows(rules: Rules, models: [Model], from: Int?, is_table: Bool) -> List<List<Text>> {
+  months = model_charges.expected_statement(rules, models, from)
   var rows = months.map(row => statement_row(row.month, row.network else "(none)", row.figures))
   sums = List.filled_by(5, i => months.sum(row => row.figures[i]))
   if is_table { rows.push(statement_row("(all)", "", sums)) }
@@ -103,14 +106,14 @@ fn statement_row(month: Str, network: Str, figures: [Int]) -> List<Text> {
   labels + figures[..3].map(count => "{count}") + figures[3..].map(money_text)
 }
 
-fn total_rows(rules: Rules, models: [Model], is_table: Bool) -> List<List<Text>> {
+fn total_rows(rules: Rules, models: [Model], from: Int?, is_table: Bool) -> List<List<Text>> {
   var rows = List<List<Text>>(), all = List<Total>()
   for name in policy_order {
-    all.push(expected_total(models, name.name))
+    all.push(expected_total(models, name.name, from))
     rows.push(total_row(name.name, rules.network(name), all.last_items(1)))
   }
 
-  all.push(expected_total(models, none))
+  all.push(expected_total(models, none, from))
   rows.push(total_row("(none)", "", all.last_items(1)))
   if is_table { rows.push(total_row("(all)", "", all)) }
   rows

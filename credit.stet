@@ -14,6 +14,7 @@ import ./src/event_file
 import ./src/events
 import ./src/journey
 import ./src/months
+import ./src/period_report
 import ./src/periods
 import ./src/policy
 import ./src/statement as statements
@@ -35,6 +36,7 @@ pub type Period = periods.Period
 
 // What comes out.
 pub type Report = replaying.Report
+pub type PeriodReport = period_report.PeriodReport
 pub type User = replaying.User
 pub type Journey = journey.Journey
 pub type Stage = journey.Stage
@@ -62,6 +64,7 @@ pub type MissingColumn = event_file.MissingColumn
 pub type UnknownCampaign = journey.UnknownCampaign
 pub type RevenueTooLarge = totals.RevenueTooLarge
 pub type OwedTooLarge = charging.OwedTooLarge
+pub type StartTooLate = periods.StartTooLate
 
 // Reads a policy from JSON.
 pub fn parse_policy(source: [u8]) -> Policy fails json.Error { policy.parse(source) }
@@ -88,4 +91,25 @@ pub fn charges(terms: Policy, log: [Event], as_of: Moment) -> List<Charge>
 pub fn statement(terms: Policy, log: [Event], as_of: Moment) -> Statement
     fails UnknownCampaign | RevenueTooLarge | OwedTooLarge {
   statements.draw_up(terms, replay(terms, log, as_of).users, :all_time)
+}
+
+// Reports on the period from `from` to `as_of`, including both. Pass the earlier events too, since
+// they decide who has the credit.
+pub fn replay_from(terms: Policy, log: [Event], from: Moment, as_of: Moment) -> PeriodReport
+    fails StartTooLate | UnknownCampaign | RevenueTooLarge {
+  period_report.replay(terms, log, :since(from), as_of)
+}
+
+// Lists the charges whose time is in that period. Earlier ones still use up their month's cap.
+pub fn charges_from(terms: Policy, log: [Event], from: Moment, as_of: Moment) -> List<Charge>
+    fails StartTooLate | UnknownCampaign | RevenueTooLarge | OwedTooLarge {
+  period = Period.since(from)
+  charging.list_for(terms, replaying.replay_for(terms, log, period, as_of).users, period)
+}
+
+// Counts only what happened in that period, which may begin in the middle of a month.
+pub fn statement_from(terms: Policy, log: [Event], from: Moment, as_of: Moment) -> Statement
+    fails StartTooLate | UnknownCampaign | RevenueTooLarge | OwedTooLarge {
+  period = Period.since(from)
+  statements.draw_up(terms, replaying.replay_for(terms, log, period, as_of).users, period)
 }

@@ -54,6 +54,23 @@ expect_same "the most owed under a cap" 4000 "$(awk -F, 'NR > 1 && substr($3, 2)
   if (sum > most) most = sum
 } END { print most }' charges.out)"
 
+# A period that begins in the middle of a month lists the same rows from then on, and they add up.
+from=2026-07-15
+since() { awk -F, -v n="$2" -v from=$from 'NR == 1 || $n >= from' "$1"; }
+for report in totals users claims turns purchases charges statement; do
+  "$PROGRAM" $report policy.json events.csv --from $from --csv > quoted
+  tr -d '"' < quoted > $report.part
+done
+
+for report in claims turns purchases; do since $report.out 2 | cmp - $report.part; done
+since charges.out 1 | cmp - charges.part
+since events.csv 1 > events.part
+expect_same "a period's revenue" "$(cents events.part 5)" "$(cents totals.part 8)"
+expect_same "a period's statement" "$(cents events.part 5)" "$(cents statement.part 6)"
+expect_same "a period's debts" "$(cents charges.part 7)" "$(cents statement.part 7)"
+expect_same "a period's users" "$(tail -n +2 events.part | cut -d, -f2 | sort -u | wc -l)" \
+  "$(rows users.part)"
+
 # One user is won back by a purchase 100,000 times, and each brings a fee and a share.
 sed 's/"30d"/"1s"/' policy.json > restless.json
 awk 'BEGIN {

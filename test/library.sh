@@ -37,6 +37,17 @@ fn main() {
 
   Console.print("owed: {monthly.overall.owed}")
 
+  from = as_of - 24h
+  last_day = credit.replay_from(policy, log, from, as_of)
+  Console.print("last day: {last_day.users.size} user, {last_day.totals.overall.revenue}")
+  for (id, turn) in last_day.turns { Console.print("{id}: {turn.stage.name}") }
+
+  Console.print("charges: {credit.charges_from(policy, log, from, as_of).size}")
+  Console.print("owed: {credit.statement_from(policy, log, from, as_of).overall.owed}")
+  _ = credit.replay_from(policy, log, as_of + 1us, as_of) catch credit.StartTooLate(_) {
+    Console.print("too late")
+  }
+
   stray = credit.Event { at: as_of, user: "dee", action: :click("radio") }
   _ = credit.replay(policy, [stray], as_of) catch credit.UnknownCampaign(unknown) {
     Console.print("unknown: {unknown.name}")
@@ -61,5 +72,11 @@ come-back: 3.00 of 4.00, capped
 2026-03 no network: 0.00
 2026-04 Reelio: 4.00
 owed: 7.00
+last day: 1 user, 19.99
+ann: won_back
+ann: active
+charges: 2
+owed: 4.00
+too late
 unknown: radio
 END

@@ -58,6 +58,11 @@ pub fn list(policy: Policy, users: [User]) -> List<Charge> {
 
 // The period is picked out last, since the charges before it have used up part of their caps.
 pub fn list_for(policy: Policy, users: [User], period: Period) -> List<Charge> {
+  claim succeeds == (list(policy, users) returns _)
+  claim if succeeds {
+    list(policy, users) returns whole and result == whole.filter(charge => period.has(charge.at))
+  }
+
   var all = list(policy, users)
   all.retain(charge => period.has(charge.at))
   all

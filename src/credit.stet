@@ -33,6 +33,7 @@ pub spec fn is_sound(history: History, followed: Journey) -> Bool {
     and followed.credit() == rules.turn_at(followed.turns, history.as_of)?.credit
     and history.is_dormant_from(followed.dormant_from())
     and history.is_front_runner(followed.front_runner())
+    and history.is_last_event(followed.last_event)
     and followed.cents() == history.events.sum(event => event.cents())
     and followed.ad_count() == history.events.count(event => not event.is_use())
 }
@@ -57,6 +58,14 @@ pub spec fn is_total_of(overall: Total, users: [User], period: Period) -> Bool {
   overall.new_users == users.sum(user => user.journey.times_in(:new, period))
     and overall.win_backs == users.sum(user => user.journey.times_in(:won_back, period))
     and overall.revenue.units == users.sum(user => user.journey.cents_in(period))
+}
+
+spec fn are_totals_of(all: Totals, users: [User], period: Period) -> Bool {
+  is_total_of(all.overall, users, period) and every credit: Text? {
+    every figure: Figure {
+      all.of(credit).figure(figure) == shares(users, period, credit, figure)
+    }
+  }
 }
 
 // Reports how things stood at `as_of`, leaving out later events. They may come in any order.
@@ -135,6 +144,14 @@ pub fn replay(policy: Policy, log: [Event], as_of: Moment) -> Report {
 // Has the totals for one period, and still every user's whole journey. The earlier events are
 // replayed too, since they decide who has the credit, and may be refused.
 pub fn replay_for(policy: Policy, log: [Event], period: Period, as_of: Moment) -> Report {
+  // A period changes nobody's journey, and lets no bad input through.
+  claim succeeds == (period.has(as_of) and replay(policy, log, as_of) returns _)
+  claim if succeeds {
+    replay(policy, log, as_of) returns whole and identical(result.users, whole.users)
+  }
+
+  claim if succeeds { are_totals_of(result.totals, result.users, period) }
+
   if not period.has(as_of) { fail StartTooLate {} }
   var report = replay(policy, log, as_of)
   if period is :since(_) { report.totals = totals_for(report.users, period) }
@@ -142,7 +159,19 @@ pub fn replay_for(policy: Policy, log: [Event], period: Period, as_of: Moment) -
 }
 
 fn totals_for(users: [User], period: Period) -> Totals {
+  claim if fails {
+    users.sum(user => user.journey.cents_in(:all_time)) > Int.max_value()
+  }
+
+  claim if succeeds { are_totals_of(result, users, period) }
+
   var all = Totals.new()
-  for user in users { all.add_user(user.journey, period) }
+  for done, user in users {
+    invariant are_totals_of(all, users[..done], period)
+
+    proof a_period_has_no_more_revenue(users, done + 1, period)
+    all.add_user(user.journey, period)
+  }
+
   all
 }

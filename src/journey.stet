@@ -19,7 +19,7 @@ pub data UnknownCampaign { name: Text }
 pub type Journey {
   inactivity: Duration,
   as_of: Moment,
-  last_event: Moment?,
+  internal readonly last_event: Moment?,
   pub readonly last_use: Moment? = none,
   pub readonly turns: List<Turn> = [],
   pub readonly purchases: List<Purchase> = [],
@@ -117,6 +117,8 @@ pub fn follow(policy: Policy, log: [Event], now: Moment) -> Journey {
   // It says when the credit can change, and who would take it now.
   claim if succeeds { whole.is_dormant_from(result.dormant_from()) }
   claim if succeeds { whole.is_front_runner(result.front_runner()) }
+
+  claim if succeeds { whole.is_last_event(result.last_event) }
 
   history: ProofOnly<History> = proof_only(whole)
   ordered = log.sorted_by(event => event.order())

@@ -263,6 +263,13 @@ pub spec fn History.is_dormant_from(self, from: Moment?) -> Bool {
   }
 }
 
+// Whether `last` is the time of the user's last event, or is none and there are no events.
+pub spec fn History.is_last_event(self, last: Moment?) -> Bool {
+  opaque
+  at = last else return @events.is_empty()
+  (any event in @events { event.at == at }) and every event in @events { event.at <= at }
+}
+
 // Whether it's an ad for a campaign that the policy doesn't have.
 pub spec fn is_unlisted(policy: Policy, event: Event) -> Bool {
   event.action is :view(name) | :click(name) and not policy.campaigns.has(name)

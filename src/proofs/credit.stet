@@ -58,3 +58,16 @@ proof fn everyone_is_listed(
 
   prove unsorted.all_distinct(user => user.id)
 }
+
+// If everyone's revenue fits, the first users' revenue in a period does.
+proof fn a_period_has_no_more_revenue(users: [User], done: Int, period: Period) {
+  require 0 <= done <= users.size
+
+  claim users[..done].sum(user => user.journey.cents_in(period))
+    <= users.sum(user => user.journey.cents_in(:all_time))
+
+  if users.last() is some(last) {
+    prove 0 <= last.journey.cents_in(period) <= last.journey.cents_in(:all_time)
+    a_period_has_no_more_revenue(users[..users.size - 1], min(done, users.size - 1), period)
+  }
+}

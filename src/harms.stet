@@ -1,17 +1,18 @@
 // What must never happen in a report. These are worded on the rows that `replay` is given, without
 // rules.stet's account of eligibility, rank and stages, so a mistake there can't excuse the code.
-part proofs/harms
+part proofs/harms, proofs/periods
 
 import ./charges
 import ./contest { Ad }
 import ./credit { User, history_of, replay, replay_for }
 import ./events { Event }
-import ./journey { Purchase, Turn }
+import ./journey { Journey, Purchase, Turn }
 import ./months { Month }
 import ./periods { Period }
 import ./policy { Policy }
 import ./rules { History, ad_of, turn_at }
 import ./statement
+import ./totals { Figure, share }
 
 spec fn is_open_click(policy: Policy, event: Event, campaign: Str, at: Moment) -> Bool {
   terms = policy.campaigns.get(campaign) else return false
@@ -205,4 +206,67 @@ pub proof fn no_statement_is_out_of_balance(
       and charges.list_for(policy, report.users, period) returns all
       and monthly.lines.sum(line => line.figures.owed.units) == all.sum(charge => charge.owed.units)
   }
+}
+
+// The revenue in the totals is the sum of the purchases made in the period.
+pub proof fn no_revenue_is_in_the_wrong_period(
+  policy: Policy,
+  log: [Event],
+  from: Moment,
+  as_of: Moment,
+) {
+  claim if replay_for(policy, log, :since(from), as_of) returns report {
+    report.totals.overall.revenue.units
+      == log.filter(event => from <= event.at <= as_of).sum(event => event.cents())
+  }
+
+  if replay_for(policy, log, :since(from), as_of) returns report {
+    revenue_is_from_log(policy, log, from, as_of, report.users)
+  }
+}
+
+// Someone is in a period exactly if one of their events is.
+pub proof fn no_user_is_in_the_wrong_period(
+  policy: Policy,
+  log: [Event],
+  from: Moment,
+  as_of: Moment,
+  user: User,
+) {
+  require replay_for(policy, log, :since(from), as_of) returns report and report.users.has(user)
+
+  claim user.journey.has_event_in(:since(from))
+    == any event in log { event.user == user.id and from <= event.at <= as_of }
+
+  history_is_from_log(policy, log, as_of, user.id)
+  last_event_decides(history_of(policy, log, as_of, user.id), user.journey, from)
+}
+
+// A period that starts no later than the first event leaves out no user, turn, purchase or verdict.
+pub proof fn no_early_start_loses_a_row(
+  policy: Policy,
+  log: [Event],
+  from: Moment,
+  as_of: Moment,
+  user: User,
+) {
+  require replay_for(policy, log, :since(from), as_of) returns report and report.users.has(user)
+  require every event in log { from <= event.at }
+
+  claim user.journey.has_event_in(:since(from))
+  claim user.journey.turns_in(:since(from)) == user.journey.turns
+  claim user.journey.purchases_in(:since(from)) == user.journey.purchases
+  claim user.journey.rulings_in(:since(from)) == user.journey.rulings()
+
+  // So the user adds as much to each campaign's totals.
+  claim every campaign: Text? {
+    every figure: Figure {
+      share(user.journey, :since(from), campaign, figure)
+        == share(user.journey, :all_time, campaign, figure)
+    }
+  }
+
+  history_is_from_log(policy, log, as_of, user.id)
+  no_user_is_in_the_wrong_period(policy, log, from, as_of, user)
+  nothing_precedes_the_events(history_of(policy, log, as_of, user.id), user.journey, from)
 }

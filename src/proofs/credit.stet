@@ -53,9 +53,10 @@ proof fn everyone_is_listed(
 
   claim lists_everyone(users, log)
 
-  // Sorting keeps the same users, and their ids differ because they're the keys of a map.
+  // Sorting keeps the same users.
   permutation_has_same_items(users, unsorted)
 
+  // Their ids differ because they're the keys of a map.
   prove unsorted.all_distinct(user => user.id)
 }
 
@@ -67,7 +68,6 @@ proof fn a_period_has_no_more_revenue(users: [User], done: Int, period: Period) 
     <= users.sum(user => user.journey.cents_in(:all_time))
 
   if users.last() is some(last) {
-    prove 0 <= last.journey.cents_in(period) <= last.journey.cents_in(:all_time)
     a_period_has_no_more_revenue(users[..users.size - 1], min(done, users.size - 1), period)
   }
 }

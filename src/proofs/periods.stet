@@ -66,6 +66,8 @@ proof fn revenue_is_from_log(
   }
 
   users_add_up(users, past, from)
+
+  // Every event belongs to someone who's listed, so none is left out of that sum.
   prove identical(past.filter(event => users.any(user => user.id == event.user)), past)
 }
 
@@ -81,7 +83,4 @@ proof fn nothing_precedes_the_events(history: History, followed: Journey, from: 
   claim every turn in followed.turns { from <= turn.at }
   claim every purchase in followed.purchases { from <= purchase.at }
   claim every ruling in followed.all_rulings() { from <= ruling.ad.at }
-
-  ads_are_from_events(history)
-  permutation_has_same_items(followed.all_rulings().map(ruling => ruling.ad), history.ads())
 }

@@ -48,10 +48,11 @@ Build it with `stet build`, which writes tmp/main. Then:
 | `charges` | each fee and revenue share that isn't zero: its price, what's owed, and its status |
 | `statement` | each month and network, and `(none)` for what no campaign was credited with |
 
-A report is as of the last event, or of `--at TIME`, which leaves out later events. `--csv` prints it
-for a script. The exit code is 1 for a mistake in the policy or the events, or a total that doesn't
-fit in 64 bits of cents, 2 for a wrong command line or a file that can't be read as text, 3 if output
-was lost, and 141 if a pipe's reader stopped early.
+A report is as of the last event, or of `--at TIME`, which leaves out later events. `--from TIME`
+gives it [a start](#reporting-on-one-period), and `--csv` prints it for a script. The exit code is 1
+for a mistake in the policy or the events, or a total that doesn't fit in 64 bits of cents, 2 for a
+wrong command line, such as a `--from` after the report's time, or a file that can't be read as text,
+3 if output was lost, and 141 if a pipe's reader stopped early.
 
 **The policy** ([example](example/policy.json)) has the `inactivity` period and the `campaigns`. Each
 has a `network`, a `click_window`, a `view_window` and, if it isn't 0, a `priority`. Lengths are
@@ -107,6 +108,32 @@ install turns them active. An app that logs one will have almost no fees for new
   rows of all zeros. "Claimed" counts the first installs and returns at which the network had an
   eligible ad, once each, whoever won.
 
+## Reporting on one period
+
+`--from TIME` works with every report. The period runs from then to the report's time, and includes
+both ends.
+
+    $ tmp/main totals example/policy.json example/events.csv --from 2026-04-01
+    From 2026-04-01T00:00:00Z to 2026-04-21T07:45:00Z
+
+    campaign      network  new  won back  users held  rejected ads  purchases  revenue
+    brand-search  Findr      0         0           0             0          0     0.00
+    spring-feed   Chatter    0         0           0             1          0     0.00
+    come-back     Reelio     0         1           1             0          1    19.99
+    (none)                   0         0           1             0          0     0.00
+    (all)                    0         1           2             1          1    19.99
+
+- `claims`, `turns`, `purchases` and `charges` list the rows whose time is in the period.
+- `totals` and `statement` count what happened in it. A rejected ad counts at the ad's time, and a
+  network's claim at the time of the install or return.
+- People with no event in the period are left out of `users` and of "users held".
+
+**Keep the earlier events in the file.** They still decide who's new and who has the credit, and
+earlier charges still use up their month's cap.
+
+**A date is that day's start,** at either end. For the whole of April, write
+`--from 2026-04-01 --at 2026-04-30T23:59:59.999999Z`.
+
 [NOTES.md](NOTES.md) has the finer points, and the choices that the spec left open.
 
 ## The library
@@ -137,6 +164,10 @@ fn print_debts(policy: credit.Policy, log: [credit.Event], as_of: Moment) {
   Console.print("capped charges: {capped}")
 }
 ```
+
+For one period, call `replay_from`, `charges_from` or `statement_from`, which take `from` before
+`as_of`, and fail with `StartTooLate` if it's later. `replay_from` returns a `PeriodReport`, with the
+period's `totals`, `users`, `claims`, `turns` and `purchases`.
 
 ## What's proved, and what's tested
 
@@ -172,14 +203,30 @@ without those definitions of eligibility, rank and stages. src/proofs/ has only 
 - **No double charges.** An install, a return or a purchase is charged for once at most, and only by
   the campaign that has its credit. A user's purchases at one instant are counted together: they
   have no more shares than there are purchases.
-- **Caps.** In each month, a campaign is owed the price of its listed charges that fell due, or its
-  cap if that's less. A due charge is owed in full, a capped one less, and any other nothing.
-- **Sums.** The statement's new, won back and revenue add up to those of the totals, and its owed to
-  that of the charges. Its row of sums is the sum of its rows.
+- **Caps.** In each month of a list with no start, a campaign is owed the price of its listed charges
+  that fell due, or its cap if that's less. A due charge is owed in full, a capped one less, and any
+  other nothing.
+- **Sums.** For any period, the statement's new, won back and revenue add up to those of the totals,
+  and its owed to that of the charges. Its row of sums is the sum of its rows.
 
 Those claims are in [src/charges.stet](src/charges.stet), in terms that
 [src/charge_rules.stet](src/charge_rules.stet) defines, and in
 [src/statement.stet](src/statement.stet) and src/harms.stet.
+
+**Proved,** of a period:
+
+- **Revenue.** The revenue in the totals is the sum of the purchases made in the period. Each
+  campaign's figures are those of the purchases, turns, ads and users that are in it.
+- **Users.** Someone is in the period exactly if one of their events is.
+- **Nothing else changes.** Every user has the same turns, credit and verdicts as with no start, and
+  the period's charges are exactly those of the full list whose time is in it.
+- **An early start.** One that's no later than the first event leaves out no user, turn, purchase or
+  verdict, and changes no campaign's totals.
+- **Refusals.** The replay and the charges are refused exactly when they would be with no start, or
+  when the start is after the report's time.
+
+Those claims are on `replay_for` in src/credit.stet and `list_for` in src/charges.stet, and at the end
+of src/harms.stet.
 
 **Where the proofs stop.** They begin at a parsed policy and events, and end at the `Report`, the
 charges and the `Statement`. They're about calls that return or fail. The library's own code, parsing
@@ -200,8 +247,11 @@ command, and running out of memory.
 - That no charge is left out, each one's price, time, status and place in the order, the count of
   claims, and which row of the statement a figure is in. All are compared with the model.
 - That a month that's over keeps its rows, and that reordering the events changes no charge or row.
+- Which users, claims, turns and purchases a period's reports list. The command's are compared with
+  the model, and a `PeriodReport`'s are tested by examples.
+- That a start no later than the first event changes no charge, and no row of the statement.
 - Which month a time is in, and when a total owed is refused.
-- Size: every report is run on half a million events.
+- Size: every report is run on half a million events, with and without `--from`.
 
 **Checked at run time:** that no window or price is negative, that a share is from 0 to 100, that the
 inactivity period isn't zero, and that no campaign's name is empty or has a space at either end.

@@ -175,8 +175,9 @@ period's `totals`, `users`, `claims`, `turns` and `purchases`.
 
 - **Users.** Everyone with an event by the report's time is listed once, and nobody else is.
 - **Stages.** A user becomes new, active, dormant and won back exactly when the rules above say,
-  with no turn added or left out. So a reinstall never makes anyone new, and nobody is won back or
-  changes campaign within the inactivity period after a use of the app.
+  with no turn added or left out. Someone whose first use isn't an install starts as active, and is
+  never new. A reinstall never makes anyone new, and nobody is won back or changes campaign within
+  the inactivity period after a use of the app.
 - **Credit.** At a first install or a return, the best of all that user's eligible ads takes the
   credit, so an eligible click beats any view. It goes to no campaign only if no ad is eligible,
   and never to an ad outside its window. It changes at no other time.
@@ -203,38 +204,46 @@ without those definitions of eligibility, rank and stages. src/proofs/ has only 
 - **No double charges.** An install, a return or a purchase is charged for once at most, and only by
   the campaign that has its credit. A user's purchases at one instant are counted together: they
   have no more shares than there are purchases.
-- **Caps.** In each month of a list with no start, a campaign is owed the price of its listed charges
-  that fell due, or its cap if that's less. A due charge is owed in full, a capped one less, and any
-  other nothing.
+- **Caps.** For each whole month, a campaign is owed the prices of its `due` and `capped` charges, or
+  its cap if that's less. A due charge is owed in full and a capped one isn't. Nothing is owed on a
+  pending or waived one.
 - **Sums.** For any period, the statement's new, won back and revenue add up to those of the totals,
   and its owed to that of the charges. Its row of sums is the sum of its rows.
 
-Those claims are in [src/charges.stet](src/charges.stet), in terms that
+That doesn't prove a bill right. It's only tested that no charge is left out, that each has the right
+price, time, month and status, and that each figure is in the right row of the statement.
+
+The claims are in [src/charges.stet](src/charges.stet), in terms that
 [src/charge_rules.stet](src/charge_rules.stet) defines, and in
 [src/statement.stet](src/statement.stet) and src/harms.stet.
 
-**Proved,** of a period:
+**Proved,** of the replay behind `--from` and the library's `_from` calls:
 
-- **Revenue.** The revenue in the totals is the sum of the purchases made in the period. Each
-  campaign's figures are those of the purchases, turns, ads and users that are in it.
-- **Users.** Someone is in the period exactly if one of their events is.
-- **Nothing else changes.** Every user has the same turns, credit and verdicts as with no start, and
-  the period's charges are exactly those of the full list whose time is in it.
-- **An early start.** One that's no later than the first event leaves out no user, turn, purchase or
-  verdict, and changes no campaign's totals.
+- **Totals.** Their revenue is the sum of the purchases made in the period. Each campaign's figures
+  count exactly the period's purchases, turns and ads, and the users with an event in it.
+- **Credit.** Giving a report a start changes nobody's turns, credit or verdicts.
+- **Charges.** A period has exactly the charges from the full list whose time is in it, unchanged.
+- **An early start.** A start that's no later than the first event changes no campaign's totals, and
+  every user, turn, purchase and ad falls inside its period.
 - **Refusals.** The replay and the charges are refused exactly when they would be with no start, or
   when the start is after the report's time.
 
-Those claims are on `replay_for` in src/credit.stet and `list_for` in src/charges.stet, and at the end
+Picking a report's rows out of that replay is only tested. That covers what `users`, `claims`, `turns`
+and `purchases` list, and how `replay_from` fills in its `PeriodReport`.
+
+The claims are on `replay_for` in src/credit.stet and `list_for` in src/charges.stet, and at the end
 of src/harms.stet.
 
 **Where the proofs stop.** They begin at a parsed policy and events, and end at the `Report`, the
-charges and the `Statement`. They're about calls that return or fail. The library's own code, parsing
-included, is proved to have no bad index, conversion or overflow, unless a count passes 64 bits. That
-leaves its three calls of `panic`, which say what they assume, any panic in Stet's libraries or the
-command, and running out of memory.
+charges and the `Statement`. They know only the events that they're given, so a reinstall does count
+as new if that user's earlier rows were cut from the file.
 
-**Only tested:**
+They say nothing of a call that crashes. The library's own code, parsing included, is proved to have
+no bad index, conversion or overflow, unless a count passes 64 bits. That leaves its three calls of
+`panic`, which say what they assume, any panic in Stet's libraries or the command, and running out of
+memory.
+
+**Also only tested:**
 
 - Reading the two files, choosing the report's time, and all that's printed, including the wording
   of reasons and the ends of windows. All seven reports, as tables and as CSV, are compared with a
@@ -244,13 +253,11 @@ command, and running out of memory.
 - The order of a user's verdicts and purchases, and the count of reinstalls. The library is compared
   with the same model, on times down to the microsecond.
 - That reordering the events leaves the whole of the totals and turns the same.
-- That no charge is left out, each one's price, time, status and place in the order, the count of
-  claims, and which row of the statement a figure is in. All are compared with the model.
+- The order of the charges, and the statement's "claimed". The charges and the statement are compared
+  with the model in full.
 - That a month that's over keeps its rows, and that reordering the events changes no charge or row.
-- Which users, claims, turns and purchases a period's reports list. The command's are compared with
-  the model, and a `PeriodReport`'s are tested by examples.
 - That a start no later than the first event changes no charge, and no row of the statement.
-- Which month a time is in, and when a total owed is refused.
+- That the charges and the statement fail only if the replay does, or a total owed doesn't fit.
 - Size: every report is run on half a million events, with and without `--from`.
 
 **Checked at run time:** that no window or price is negative, that a share is from 0 to 100, that the

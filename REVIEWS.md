@@ -43,3 +43,50 @@ I saw each with example/policy.json. Dates are in 2026.
    March click turned March's 2.50 for Chatter into 3.00 for Findr.
 8. **Should a view beat a click that's still in its window?** A click an hour before the user's lapse
    is rejected, and a view an hour after it wins their return. NOTES.md has this as a rule.
+
+## 2027-01-08, of 072c964 (a second look, where the first didn't)
+
+**No bug found.**
+
+### What I tried
+- The build from before `--from` (a98a197) against this one, on 1,000 generated policies and files.
+  All seven reports were the same to the byte, as tables and as CSV, and as CSV with a `--from` at
+  the first event. The files had leap days, year ends, times before 1970, caps of zero and huge amounts.
+- The same files billed week by week, each week from only the events up to its end. The weekly
+  statements added up to the whole one, and no turn or settled charge was lost or repeated.
+  Shuffling a file changed no period's rows. The 16 given cases pass too.
+- About 70 odd inputs: repeated headings with byte-order marks and line breaks, the line numbers in
+  their errors, repeated policy keys, other encodings, leap seconds, nanoseconds, and how odd ids and
+  names are printed. Also links, a pipe that stalls, and a report fed back in. None panicked.
+- Other large shapes: 300 MB with 100 unused columns, 16,384 columns, a million events with long ids
+  that aren't ASCII, and one user who lapses 100,000 times. No run took 6 seconds.
+- The library, with a policy and events built directly: the longest windows, an inactivity period of
+  a microsecond, and the largest fee, cap and purchase together.
+
+### For the owner to decide
+As before, none of these breaks a written rule, and the program gives no warning. They use
+example/policy.json unless they say otherwise. Dates are in 2026.
+
+9. **Should a cell be allowed to run over several lines?** Take three purchases of 10.00, with an
+   unused `note` column that's typed by hand as `gift`, `"` and `"`. The totals have two purchases
+   and 20.00. That's valid CSV, in which the ditto marks enclose one cell, so the third row is lost
+   inside a column that's ignored.
+10. **Should a report warn when its time is far past the other events?** A spring-feed click on
+    March 1 and an install on March 2 leave a pending fee. Add another user's session that's mistyped
+    as 2062, and the first user is dormant and the fee is `waived`. `--at 2026-04-30` waives it too,
+    though the file ends on March 2. CSV doesn't show the report's time.
+11. **Should invisible direction marks around an id be dropped, as zero-width spaces are?** An
+    install by `ann`, and a reinstall by `ann` followed by U+200E, make two new users. A table leaves
+    the mark out, so `turns` shows exactly the same `ann` becoming new twice. Text that's copied from
+    a Hebrew or Arabic document can have such marks.
+12. **Should CSV for scripts change names?** The campaign `iOS;-brand` is written as `iOS;'-brand`,
+    and `Creators,@ann` as `Creators,'@ann`. NOTES.md tells only of a `'` before a cell, which a
+    base64 id such as `-aB3` gets. Either way, a script that joins on the name misses those rows.
+13. **Should an inactivity period of `1m` be refused?** It's a minute, but may be meant as a month.
+    With a spring-feed click, an install and a 10.00 purchase on March 1, 2 and 3, it makes the
+    purchase a return that no campaign won. Chatter is owed 0.00, against 3.50 with `30d`.
+14. **Should `NULL` be refused as a user, as an empty cell is?** Where an export writes it for a
+    missing id, all those people are one user. One's spring-feed click and install then earn Chatter
+    a fee and a share, 12.50 in all, from another's purchase of 100.00.
+15. **Should a `currency` column with several values be refused?** It's ignored, so 1.00 USD and
+    1500 JPY are revenue of 1501.00. NOTES.md says that there's one currency, but README.md doesn't.

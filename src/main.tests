@@ -517,6 +517,51 @@ test "a --from that's too late, or isn't a time, exits with 2" with scenarios {
   })
 }
 
+const feed_policy = policy_of("30d", [
+  ("feed", "Chatter", "'new_fee': '2.50', 'win_back_fee': '1.00', 'revenue_share': 10"),
+])
+
+test "a date in --at takes in its whole day" with scenarios {
+  expect_report(
+    "statement --from 2026-04-01 --at 2026-04-30",
+    feed_policy,
+    """
+      2026-04-02T09:00:00Z,ann,click,feed,
+      2026-04-02T10:00:00Z,ann,install,,
+      2026-04-30T10:00:00Z,ann,purchase,,9.99
+      2026-04-30T23:59:59Z,ann,purchase,,5.00
+      2026-05-01,ann,purchase,,20.00
+      """,
+    """
+      From 2026-04-01T00:00:00Z to 2026-04-30T23:59:59.999999Z
+
+      month    network  claimed  new  won back  revenue  owed
+      2026-04  Chatter        1    1         0    14.99  4.00
+      (all)                   1    1         0    14.99  4.00
+      """,
+  )
+}
+
+test "a period can start during the day that --at names" with scenarios {
+  expect_report(
+    "turns --from 2026-04-30T12:00:00Z --at 2026-04-30",
+    feed_policy,
+    """
+      2026-03-31T15:00:00Z,ann,install,,
+      2026-04-30,bob,install,,
+      2026-04-30T18:00:00Z,bob,session,,
+      2026-04-30T23:30:00-01:00,cy,install,,
+      """,
+    """
+      From 2026-04-30T12:00:00Z to 2026-04-30T23:59:59.999999Z
+
+      user  time                  stage    credit
+      ann   2026-04-30T15:00:00Z  dormant  (none)
+      bob   2026-04-30T18:00:00Z  active   (none)
+      """,
+  )
+}
+
 // Columns are at least two spaces apart. An empty cell can't be seen, so it's left out.
 fn table_cells(line: Str) -> List<Text> {
   line.split_text("  ").map(cell => Text(cell.trim())).filter(cell => not cell.is_empty())

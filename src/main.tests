@@ -1,7 +1,8 @@
 // These tests run the real main on a simulated machine.
 import csv
+import time
 import server/scenarios { CommandResult, run_command, start_command, write_file }
-import ./model { Rules, Tick }
+import ./model { Era, Rules, Tick }
 import ./model_reports { ReportName, expected_rows }
 
 const example_policy: Str = embed "../example/policy.json"
@@ -629,6 +630,38 @@ test "a --from that's no later than the first event changes no row" (
       command = "{report.name} policy events"
       expect run_command("{command} --from {start}").stdout.lines()[1..]
         == run_command(command).stdout.lines()[1..]
+    }
+  })
+}
+
+table Hour   | clock: Str {
+  midnight   | "T00:00:00Z"
+  just_after | "T00:00:00.000001Z"
+  morning    | "T10:00:00Z"
+  last       | "T23:59:59.999999Z"
+  not_given  | ""
+}
+
+test "periods that are given as dates count each purchase once, in the one that has its day" (
+  era: Era,
+  purchases: List<(Tick, Hour, u8)>,
+  cuts: [Tick; 2],
+) with scenarios {
+  dates = List.filled_by(16, n => "{time.date(model.moment(era.micros) + 24h * n)}")
+  rows = purchases.map(((day, hour, amount)) => "{dates[day]}{hour.clock},ann,purchase,,{amount}\n")
+  var starts = [0, Int(cuts[0]), Int(cuts[1]), 16].sorted()
+  starts.dedup()
+  with_example(() => {
+    write_file("events", header + rows.join(""))
+    for i in 1..starts.size {
+      (first, last) = (starts[i - 1], starts[i] - 1)
+      options = "policy events --from {dates[first]} --at {dates[last]} --csv"
+      made = purchases.filter(each => first <= each.0 <= last)
+      listed = csv.rows(run_command("purchases {options}").stdout, ',')[1..]
+      expect listed.map(row => row[2]).sorted() == made.map(each => "{each.2}.00").sorted()
+
+      uncredited = csv.rows(run_command("totals {options}").stdout, ',')[4]
+      expect uncredited[6..] == ["{made.size}", "{made.sum(each => Int(each.2))}.00"]
     }
   })
 }

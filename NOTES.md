@@ -1,9 +1,7 @@
 # Notes
 
 ## Open questions about the spec
-- **Should `--at 2026-04-30` take in the whole of that day?** Here, no, since a date is that day's
-  start. So `--from 2026-04-01 --at 2026-04-30` leaves out nearly all of April's last day, while
-  `--at 2026-05-01` counts that midnight's events in both April's report and May's.
+None.
 
 ## Rules that must always hold
 1. Each purchase is credited to exactly one campaign or to none, so the totals match revenue.
@@ -22,6 +20,8 @@
 11. Fees, shares and caps never change who gets credit.
 12. The revenue in the totals is the sum of the purchases made in the period.
 13. A `--from` that's no later than the first event changes no row of any report.
+14. A period given as two dates counts every purchase from the first day through the last, so
+    consecutive months miss none and count none twice.
 
 ## Other rules
 - A return with no eligible ad goes to no campaign, and ends the old campaign's credit.

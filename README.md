@@ -19,7 +19,7 @@ Build it with `stet build`, which writes tmp/main. Then:
     (all)                    2         1           2             5          3    27.48
 
     $ tmp/main claims example/policy.json example/events.csv --at 2026-03-04
-    As of 2026-03-04T00:00:00Z
+    As of 2026-03-04T23:59:59.999999Z
 
     user  time                  ad     campaign      network  verdict   reason
     ann   2026-03-01T09:00:00Z  click  brand-search  Findr    rejected  spring-feed has a later ad
@@ -131,8 +131,8 @@ both ends.
 **Keep the earlier events in the file.** They still decide who's new and who has the credit, and
 earlier charges still use up their month's cap.
 
-**A date is that day's start,** at either end. For the whole of April, write
-`--from 2026-04-01 --at 2026-04-30T23:59:59.999999Z`.
+**Dates take in whole days,** in UTC. A date in `--from` is that day's start, and one in `--at` is its
+last microsecond, with or without `--from`. So all of April is `--from 2026-04-01 --at 2026-04-30`.
 
 [NOTES.md](NOTES.md) has the finer points, and the choices that the spec left open.
 

@@ -26,7 +26,7 @@ data Options {
   policy: cli.File,  // the windows, priorities and inactivity period, in JSON
   events: cli.File,  // the events, in CSV
   from: When?,       // leave earlier activity out of the report
-  at: When?,         // report as of this time, and not the last event's
+  at: When?,         // report as of this time or the end of this date, and not the last event
   csv: Bool,         // print CSV for a script, and not a table
 }
 
@@ -83,11 +83,11 @@ fn render(command: Command) -> Text {
   }
 
   log = event_file.parse(events_text) catch e { fail Failure.bad_input("events: {e}") }
-  as_of = options.at?.moment
+  as_of = options.at.map(at => at.end())
     else log.max_by(event => event.at)?.at
     else fail Failure.bad_input("events: there are none, so give a time with --at")
-  period: Period = if options.from is some(start) { :since(start.moment) } else { :all_time }
-  end = When { moment: as_of }
+  period: Period = if options.from is some(from) { :since(from.start()) } else { :all_time }
+  end = When.instant(as_of)
   report = credit.replay_for(terms, log, period, as_of) catch e {
     fail Failure.bad_input(match e {
       StartTooLate(_) => fail Failure.bad_option("--from is later than the report's time, {end}")
@@ -105,7 +105,12 @@ fn render(command: Command) -> Text {
   }
 
   if options.csv { return sheet.to_csv() }
-  title = if options.from is some(start) { "From {start} to {end}" } else { "As of {end}" }
+  title = if period is :since(start) {
+    "From {When.instant(start)} to {end}"
+  } else {
+    "As of {end}"
+  }
+
   "{title}\n\n" + sheet.to_table()
 }
 

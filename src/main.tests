@@ -50,7 +50,7 @@ test "totals at an earlier time" with scenarios {
   expect_output(
     "totals policy events --at 2026-03-05",
     """
-      As of 2026-03-05T00:00:00Z
+      As of 2026-03-05T23:59:59.999999Z
 
       campaign      network  new  won back  users held  rejected ads  purchases  revenue
       brand-search  Findr      0         0           0             1          0     0.00
@@ -480,24 +480,28 @@ test "a statement can begin in the middle of a month" with scenarios {
   )
 }
 
-test "a period can be a single instant" with scenarios {
-  expect_report(
-    "purchases --from 2026-04-01T02:00:00+02:00 --at 2026-04-01",
-    period_policy,
+test "a period can be a single instant, or a single day" with scenarios {
+  rows = """
+    2026-03-31T23:59:59Z,ann,purchase,,1.00
+    2026-04-01,bob,click,search,
+    2026-04-01,bob,install,,
+    2026-04-01,bob,purchase,,2.00
+    2026-04-01T00:00:01Z,bob,purchase,,4.00
     """
-      2026-03-31T23:59:59Z,ann,purchase,,1.00
-      2026-04-01,bob,click,search,
-      2026-04-01,bob,install,,
-      2026-04-01,bob,purchase,,2.00
-      2026-04-01T00:00:01Z,bob,purchase,,4.00
-      """,
-    """
-      From 2026-04-01T00:00:00Z to 2026-04-01T00:00:00Z
+  command = "purchases --from 2026-04-01T02:00:00+02:00"
+  expect_report("{command} --at 2026-04-01T00:00:00Z", period_policy, rows, """
+    From 2026-04-01T00:00:00Z to 2026-04-01T00:00:00Z
 
-      user  time                  amount  credit
-      bob   2026-04-01T00:00:00Z    2.00  search
-      """,
-  )
+    user  time                  amount  credit
+    bob   2026-04-01T00:00:00Z    2.00  search
+    """)
+  expect_report("{command} --at 2026-04-01", period_policy, rows, """
+    From 2026-04-01T00:00:00Z to 2026-04-01T23:59:59.999999Z
+
+    user  time                  amount  credit
+    bob   2026-04-01T00:00:00Z    2.00  search
+    bob   2026-04-01T00:00:01Z    4.00  search
+    """)
 }
 
 test "a --from that's too late, or isn't a time, exits with 2" with scenarios {
@@ -511,7 +515,12 @@ test "a --from that's too late, or isn't a time, exits with 2" with scenarios {
     }
 
     expect run_command("{command} --from 2026-04-23 --at 2026-04-23").exit_code == 0
-    for from in ["noon", "2026-04-31", "2026-04-01T00:00:00.000001Z --at 2026-04-01 --csv"] {
+    for from in [
+      "noon",
+      "2026-04-31",
+      "2026-04-01T00:00:00.000001Z --at 2026-04-01T00:00:00Z --csv",
+      "2026-04-02 --at 2026-04-01",
+    ] {
       refusal = run_command("{command} --from {from}")
       expect refusal.exit_code == 2 and refusal.stdout == "" and refusal.stderr.contains("--from")
     }

@@ -32,7 +32,7 @@ fn time_cell(moment: Moment) -> Text {
   if time.Timestamp.of(moment).moment() < moment {
     "after the year 9999"
   } else {
-    "{When { moment }}"
+    "{When.instant(moment)}"
   }
 }
 

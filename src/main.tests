@@ -572,6 +572,35 @@ test "a period can start during the day that --at names" with scenarios {
   )
 }
 
+test "a purchase with only a date follows that day's first install" with scenarios {
+  expect_report(
+    "purchases",
+    feed_policy,
+    """
+      2026-03-01T09:00:00Z,ann,click,feed,
+      2026-03-02,ann,purchase,,10.00
+      2026-03-02T10:00:00Z,ann,install,,
+      2026-03-02T16:00:00Z,ann,install,,
+      2026-03-03,ann,purchase,,1.00
+      2026-03-01T09:00:00Z,bob,click,feed,
+      2026-03-02T00:00:00Z,bob,purchase,,20.00
+      2026-03-02T10:00:00Z,bob,install,,
+      2026-03-01T09:00:00Z,cy,click,feed,
+      2026-03-02,cy,purchase,,30.00
+      2026-03-02T23:30:00-01:00,cy,install,,
+      """,
+    """
+      As of 2026-03-03T00:30:00Z
+
+      user  time                  amount  credit
+      ann   2026-03-02T10:00:00Z   10.00  feed
+      ann   2026-03-03T00:00:00Z    1.00  feed
+      bob   2026-03-02T00:00:00Z   20.00  (none)
+      cy    2026-03-02T00:00:00Z   30.00  (none)
+      """,
+  )
+}
+
 // Columns are at least two spaces apart. An empty cell can't be seen, so it's left out.
 fn table_cells(line: Str) -> List<Text> {
   line.split_text("  ").map(cell => Text(cell.trim())).filter(cell => not cell.is_empty())

@@ -1,5 +1,6 @@
 import random
-import ./samples { Padding, on }
+import ./credit
+import ./samples { Padding, day, on, sample_policy }
 
 const header = "time,user,event,campaign,amount\n"
 
@@ -70,6 +71,31 @@ test "a name is read whole, and without the spaces around it" (inner: Text, padd
   file.write_row(["1970-01-01", padding.around(user), "install", padding.around(""), ""])
   expect parse(header + file.take_text())
     == [on(0, :view(campaign), user), on(0, :click(campaign), user), on(0, :install, user)]
+}
+
+type MicrosOfDay = Int where 0 <= it < 86_400_000_000
+
+// Each use is a purchase of that amount, or a session.
+test "rows with only a date never cost a campaign the user who installed that day" (
+  installs: [MicrosOfDay; 2],
+  uses_that_day: List<u8?>,
+  seed: u32,
+) {
+  var rows = uses_that_day.map(paid => if paid is some(amount) {
+    "1970-01-02,ann,purchase,,{amount}"
+  } else {
+    "1970-01-02,ann,session,,"
+  })
+
+  rows.push("1970-01-01T12:00:00Z,ann,click,search,")
+  for micros in installs { rows.push("{day(1) + 1us * micros},ann,install,,") }
+
+  var rng = random.new(seed)
+  rng.shuffle(edit rows)
+  total =
+    credit.replay(sample_policy(), parse(header + rows.join("\n")), day(2)).totals.of("search")
+  expect total.new_users == 1
+  expect total.revenue.units == uses_that_day.sum(paid => 100 * Int(paid else 0))
 }
 
 test "a header is needed, and rows aren't" {

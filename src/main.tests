@@ -2,7 +2,7 @@
 import csv
 import time
 import server/scenarios { CommandResult, run_command, start_command, write_file }
-import ./model { Era, Rules, Tick }
+import ./model { Era, Row, Rules, Tick }
 import ./model_reports { ReportName, expected_rows }
 
 const example_policy: Str = embed "../example/policy.json"
@@ -611,8 +611,8 @@ fn in_seconds(rules: Rules) -> Rules {
   if rules.scale is :microsecond { Rules { ..rules, scale: :second } } else { rules }
 }
 
-fn expect_agreement(rules: Rules, seed: u32, early: Tick, has_start: Bool) {
-  rows = model.ragged_rows(rules, seed)
+fn expect_agreement(rules: Rules, written: [Row], seed: u32, early: Tick, has_start: Bool) {
+  rows = model.as_read(written)
   last = rows.map(row => row.at).max() else panic("there's always a row")
   now = if early == 0 { last } else { rules.time_of(20 - early) }
   as_of = model_reports.time_text(model.moment(now))
@@ -627,7 +627,7 @@ fn expect_agreement(rules: Rules, seed: u32, early: Tick, has_start: Bool) {
   models = model.models_of(rules, rows, now)
   with_example(() => {
     write_file("policy", model_reports.policy_file(rules))
-    write_file("events", model_reports.events_file(rows))
+    write_file("events", model_reports.events_file(written))
     for report in ReportName.all {
       sheet = run_command("{report.name} {options} --csv")
       expect sheet.exit_code == 0
@@ -644,12 +644,30 @@ fn expect_agreement(rules: Rules, seed: u32, early: Tick, has_start: Bool) {
 
 test "every report prints what the model says" (drawn: Rules, seed: u32, early: Tick)
     with scenarios {
-  expect_agreement(in_seconds(drawn), seed, early, has_start: false)
+  rules = in_seconds(drawn)
+  expect_agreement(rules, model.ragged_rows(rules, seed), seed, early, has_start: false)
 }
 
 test "every report on a period prints what the model says" (drawn: Rules, seed: u32, early: Tick)
     with scenarios {
-  expect_agreement(in_seconds(drawn), seed, early, has_start: true)
+  rules = in_seconds(drawn)
+  expect_agreement(rules, model.ragged_rows(rules, seed), seed, early, has_start: true)
+}
+
+test "every report prints what the model says, however the times are written" (
+  drawn: Rules,
+  seed: u32,
+  early: Tick,
+  has_start: Bool,
+) with scenarios {
+  rules = in_seconds(drawn)
+  expect_agreement(
+    rules,
+    model.respelled(model.ragged_rows(rules, seed), seed),
+    seed,
+    early,
+    has_start,
+  )
 }
 
 test "a --from that's no later than the first event changes no row" (

@@ -49,7 +49,19 @@ pub data Terms {
 }
 
 pub data Rules { inactivity: Inactivity, terms: [Terms; 3], scale: Scale, era: Era }
-pub data Row { at: Int, person: Person, kind: Kind, campaign: Name, cents: u8 }
+
+// How a file gives a row's time: in UTC, with an offset to either side, or as only its UTC date.
+pub type Spelling = utc | ahead | behind | date
+
+pub data Row {
+  at: Int,
+  person: Person,
+  kind: Kind,
+  campaign: Name,
+  cents: u8,
+  spelling: Spelling = :utc,
+}
+
 data RowOnTick { tick: Tick, person: Person, kind: Kind, campaign: Name, cents: u8 }
 
 pub fn moment(micros: Int) -> Moment { Moment.epoch() + 1us * micros }
@@ -83,6 +95,25 @@ fn Rules.place(self, rows: [RowOnTick]) -> List<Row> {
 }
 
 pub fn Row.is_ad(self) -> Bool { @kind is :view | :click }
+
+fn midnight(at: Int) -> Int { at - at.floor_mod(Scale.day.micros) }
+
+// Gives each row the time that it has once it's been written to a file and read back.
+pub fn as_read(rows: [Row]) -> List<Row> {
+  written =
+    rows.map(row => if row.spelling is :date { Row { ..row, at: midnight(row.at) } } else { row })
+  written.map(row => {
+    installs = written.filter(other => other.person == row.person and other.kind is :install)
+    if row.spelling is :date
+        and row.kind is :session | :purchase
+        and installs.map(install => install.at).min() is some(first)
+        and midnight(first) == row.at {
+      Row { ..row, at: first }
+    } else {
+      row
+    }
+  })
+}
 
 // One person's rows, up to the time of the report.
 pub data Model { rules: Rules, rows: List<Row>, now: Int }
@@ -340,6 +371,14 @@ pub fn ragged_rows(rules: Rules, seed: u32) -> List<Row> {
   even_rows(rules, count, edit rng).map(row => {
     shifts = [0, -1, 1, rng.below(rules.scale.micros)]
     Row { ..row, at: row.at + shifts[rng.below(4)] }
+  })
+}
+
+pub fn respelled(rows: [Row], seed: u32) -> List<Row> {
+  var rng = random.new(seed ^ 1)
+  rows.map(row => Row {
+    ..row,
+    spelling: if rng.below(3) == 0 { :date } else { Spelling.all[rng.below(3)] },
   })
 }
 

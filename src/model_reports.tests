@@ -36,6 +36,16 @@ pub fn policy_file(rules: Rules) -> Text {
     """
 }
 
+fn time_cell(row: Row) -> Text {
+  at = moment(row.at)
+  match row.spelling {
+    :utc => time_text(at)
+    :ahead => time_text(at + 13h).replace("Z", "+13:00")
+    :behind => time_text(at - 90m).replace("Z", "-01:30")
+    :date => time_text(at).first_bytes(10)
+  }
+}
+
 pub fn events_file(rows: [Row]) -> Text {
   var text = "time,user,event,campaign,amount\n"
   for row in rows {
@@ -45,7 +55,7 @@ pub fn events_file(rows: [Row]) -> Text {
       :purchase => ",{money_text(row.cents)}"
     }
 
-    text.add("{time_text(moment(row.at))},{row.person.name},{row.kind.name},{rest}\n")
+    text.add("{time_cell(row)},{row.person.name},{row.kind.name},{rest}\n")
   }
 
   text

@@ -31,7 +31,8 @@ None.
   active and never new, no campaign has the credit, and a later install is a reinstall.
 - Priorities outrank recency. With equal priorities, the last click wins.
 - There are no refunds, so a negative amount is refused.
-- One file may mix dates with times of day, and a date is that day's start.
+- One file may mix dates with times of day. A dated session or purchase takes the time of that day's
+  first install even if the install is after `--at`, or the user had the app before it.
 - CSV is for scripts. It has no byte-order mark, and ids such as 007 are written as they are.
 - A table never cuts an id, so every row is as wide as the widest. CSV has no padding.
 - A window is open from the ad's own instant until just before its end, so a 7d click doesn't count

@@ -68,14 +68,19 @@ may also have these terms, where an amount is a string such as `"2.50"`:
 
 **The events** ([example](example/events.csv)) are CSV, in any order, with the columns `time`, `user`,
 `event`, `campaign` and `amount`. An event is a `view` or a `click`, with a campaign, an `install`, a
-`session`, or a `purchase`, with an amount. A time is RFC 3339, or a date for that day's start in UTC.
-They're all held in memory: five million take 5 to 10 seconds and about 2 GB.
+`session`, or a `purchase`, with an amount. They're all held in memory: five million take 5 to 10
+seconds and about 2 GB.
 
-**Check the times of installs,** since either of these can cost a campaign its credit:
+**A time** is RFC 3339, or a date for that day's start in UTC. But a session or a purchase with only a
+date, on the UTC day of that user's earliest install in the file, takes that install's time, and so
+follows it. Reports show that time. A written time of day never moves, even midnight.
+
+**Check the times,** since any of these can cost a campaign its credit:
 
 - **A session that's logged before its install,** even by a second. The user is taken to have had the
   app already, so the install is a reinstall.
-- **An install with only a date.** It's at that day's start, and so before that day's timed ads.
+- **An install with only a date, or a dated session or purchase on any other day.** It's still at that
+  day's start, so it comes before that day's timed ads, and they can't win that install or return.
 
 **A session that's logged at first launch makes a new user's fee due,** since any use after the
 install turns them active. An app that logs one will have almost no fees for new users waived.

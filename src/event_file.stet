@@ -90,7 +90,7 @@ fn renames_for_repeats(text: Str) -> List<csv.Change> {
 }
 
 fn parse_rows(text: Str) -> List<Event> {
-  var reader = csv.named_reader(text, ','), log = List<Event>()
+  var reader = csv.named_reader(text, ','), log = List<Event>(), dated_uses = List<Size>()
   reader.rename_columns(column_name)
   for name in csv.column_names<Row>() {
     if not reader.names.has(name) { fail MissingColumn { name } }
@@ -101,10 +101,34 @@ fn parse_rows(text: Str) -> List<Event> {
     if reader.row.all(cell => cell.is_blank()) { continue }
     row = reader.decode<Row>(csv.RecordOptions { trim_cells: true })
     event = row.to_event() catch mistake { fail BadRow { line: reader.line, mistake } }
+    if row.time is :day(_) and row.event is :session | :purchase { dated_uses.push(log.size) }
     log.push(event)
   }
 
+  move_to_first_installs(edit log, dated_uses)
   log
+}
+
+// `dated_uses` has the positions of the sessions and purchases that were written with only a date.
+// One on the day of its user's first install takes that install's time. At the day's start, it
+// would say that they already had the app.
+fn move_to_first_installs(edit log: [Event], dated_uses: [Size]) {
+  require every position in dated_uses { position < log.size }
+
+  if dated_uses.is_empty() { return }
+  var first_installs = Map<Text, Moment>()
+  for event in log {
+    if event.action is not :install { continue }
+    edit first = first_installs.get_or_insert(event.user, event.at)
+    first = min(first, event.at)
+  }
+
+  for position in dated_uses {
+    edit use = log[position]
+    if first_installs.get(use.user) is some(install) and 0s <= install - use.at < 24h {
+      use.at = install
+    }
+  }
 }
 
 pub data MissingColumn { name: Text }

@@ -601,6 +601,62 @@ test "a purchase with only a date follows that day's first install" with scenari
   )
 }
 
+test "a repeated install or session makes no fee due, and a repeated purchase counts"
+    with scenarios {
+  expect_report(
+    "charges",
+    feed_policy,
+    """
+      2026-03-01T09:00:00Z,ann,click,feed,
+      2026-03-02T10:00:00Z,ann,install,,
+      2026-03-01T09:00:00Z,ann,click,feed,
+      2026-03-02T11:00:00+01:00,ann,install,,
+      2026-04-10T09:00:00Z,ann,click,feed,
+      2026-04-11T09:00:00Z,ann,session,,
+      2026-04-11T09:00:00Z,ann,session,,
+      2026-04-20T09:00:00Z,bob,click,feed,
+      2026-04-20T10:00:00Z,bob,install,,
+      2026-04-20T10:00:00Z,bob,session,,
+      2026-04-21T10:00:00Z,bob,purchase,,10.00
+      2026-04-21T10:00:00Z,bob,purchase,,10.00
+      """,
+    """
+      As of 2026-04-21T10:00:00Z
+
+      time                  user  campaign  network  for       price  owed  status
+      2026-04-01T10:00:00Z  ann   feed      Chatter  new        2.50  0.00  waived
+      2026-04-11T09:00:00Z  ann   feed      Chatter  won back   1.00  0.00  pending
+      2026-04-20T10:00:00Z  bob   feed      Chatter  new        2.50  2.50  due
+      2026-04-21T10:00:00Z  bob   feed      Chatter  purchase   1.00  1.00  due
+      2026-04-21T10:00:00Z  bob   feed      Chatter  purchase   1.00  1.00  due
+      """,
+  )
+}
+
+test "it takes another instant or another kind of use to turn a new user active" with scenarios {
+  expect_report(
+    "turns --csv",
+    feed_policy,
+    """
+      2026-03-02T09:00:00Z,ann,click,feed,
+      2026-03-02,ann,session,,
+      2026-03-02T10:00:00Z,ann,install,,
+      2026-03-02,bob,install,,
+      2026-03-02,bob,install,,
+      2026-03-02T10:00:00Z,cy,install,,
+      2026-03-02T10:00:01Z,cy,install,,
+      """,
+    """
+      user,time,stage,credit
+      ann,2026-03-02T10:00:00Z,new,feed
+      ann,2026-03-02T10:00:00Z,active,feed
+      "bob","2026-03-02T00:00:00Z","new","(none)"
+      "cy","2026-03-02T10:00:00Z","new","(none)"
+      "cy","2026-03-02T10:00:01Z","active","(none)"
+      """,
+  )
+}
+
 // Columns are at least two spaces apart. An empty cell can't be seen, so it's left out.
 fn table_cells(line: Str) -> List<Text> {
   line.split_text("  ").map(cell => Text(cell.trim())).filter(cell => not cell.is_empty())

@@ -130,6 +130,30 @@ pub proof fn no_active_user_is_won_back(
   }
 }
 
+// Turning active makes a fee due, and no number of copies of one install or session can do it. At
+// the instant of an install or a return, it takes a purchase, or both an install and a session.
+pub proof fn no_repeated_row_turns_a_user_active(
+  policy: Policy,
+  log: [Event],
+  as_of: Moment,
+  user: User,
+  arrival: Turn,
+  turn: Turn,
+) {
+  require replay(policy, log, as_of) returns report and report.users.has(user)
+  require user.journey.turns.has(arrival), arrival.stage is :new | :won_back
+  require user.journey.turns.has(turn), turn.stage is :active, turn.at == arrival.at
+
+  claim (any row in log {
+    row.user == user.id and row.at == turn.at and row.action is :purchase(_)
+  })
+    or (log.has(Event { at: turn.at, user: user.id, action: :install })
+      and log.has(Event { at: turn.at, user: user.id, action: :session }))
+
+  history_is_from_log(policy, log, as_of, user.id)
+  unfold history_of(policy, log, as_of, user.id).has_two_uses_at(turn.at)
+}
+
 // A campaign is only paid for a purchase if it's in the policy, and the buyer had seen its ad.
 pub proof fn no_revenue_without_an_ad(
   policy: Policy,

@@ -5,7 +5,7 @@ import ./contest { Ad, AdKind, Ruling }
 import ./events { Event, Price }
 import ./periods { Period }
 import ./policy { Policy }
-import ./rules { History, ad_of, has_turn, turn_at }
+import ./rules { History, ad_of, has_turn, turn_at, uses_at }
 
 pub type Stage = new | active | dormant | won_back
 

@@ -118,7 +118,10 @@ pub fn as_read(rows: [Row]) -> List<Row> {
 // One person's rows, up to the time of the report.
 pub data Model { rules: Rules, rows: List<Row>, now: Int }
 
-fn Model.uses_at(self, at: Int) -> Int { @rows.count(row => not row.is_ad() and row.at == at) }
+fn Model.uses_at(self, at: Int) -> Int {
+  [Kind.install, :session].count(kind => @rows.any(row => row.kind == kind and row.at == at))
+    + @rows.count(row => row.kind is :purchase and row.at == at)
+}
 
 fn Model.use_before(self, at: Int) -> Int? {
   @rows.filter(row => not row.is_ad() and row.at < at).map(row => row.at).max()
@@ -236,7 +239,8 @@ pub fn Model.with_install_now(self) -> Model {
 }
 
 fn Model.reinstalls(self) -> Int {
-  @rows.count(row => row.kind is :install) - @turns().count(turn => turn.stage is :new)
+  instants = Set.of(@rows.filter(row => row.kind is :install).map(row => row.at))
+  instants.size - @turns().count(turn => turn.stage is :new)
 }
 
 pub fn expected_total(models: [Model], credit: Text?, from: Int? = none) -> Total {

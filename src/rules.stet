@@ -49,9 +49,16 @@ pub spec fn History.is_lapse(self, at: Moment) -> Bool {
   }
 }
 
+// One instant's installs are one use, and so are its sessions. Each purchase is a use of its own.
+pub spec fn uses_at(events: [Event], at: Moment) -> Int {
+  Int(any event in events { event.action is :install and event.at == at })
+    + Int(any event in events { event.action is :session and event.at == at })
+    + events.count(event => event.action is :purchase(_) and event.at == at)
+}
+
 pub spec fn History.has_two_uses_at(self, at: Moment) -> Bool {
   opaque
-  @events.count(event => event.is_use() and event.at == at) > 1
+  uses_at(@events, at) > 1
 }
 
 // Whether there's a use at `at` besides any that is a first install or a return.

@@ -90,6 +90,26 @@ test "the order of the events changes no charge or line" (drawn: Rules, seed: u3
   }
 }
 
+test "repeating installs and sessions, in any order, changes no credit, charge or line" (
+  drawn: Rules,
+  seed: u32,
+) {
+  for rules in across_months(drawn) {
+    (rows, now) = (spending_rows(rules, seed), rules.time_of(15))
+    var repeated = copy rows, rng = random.new(seed)
+    for row in rows {
+      if row.kind is :install | :session { repeated.grow_by(rng.below(3), row) }
+    }
+
+    rng.shuffle(edit repeated)
+    (once, again) = (replay_rows(rules, rows, now), replay_rows(rules, repeated, now))
+    expect again.users.map(user => user.journey.turns) == once.users.map(user => user.journey.turns)
+    expect again.totals == once.totals
+    expect charges_at(rules, repeated, now) == charges_at(rules, rows, now)
+    expect statement_at(rules, repeated, now) == statement_at(rules, rows, now)
+  }
+}
+
 test "the lines add up to the totals and the charges" (drawn: Rules, seed: u32) {
   for rules in across_months(drawn) {
     (rows, now) = (spending_rows(rules, seed), rules.time_of(15))

@@ -220,10 +220,6 @@ proof fn no_turn_is_left_out(journey: Journey, history: History) {
   no_turn_is_skipped(journey, history, history.as_of)
 }
 
-spec fn uses_at(events: [Event], at: Moment) -> Int {
-  events.count(event => event.is_use() and event.at == at)
-}
-
 // The uses that have been replayed show whether an instant has two, once no more of them are to
 // come.
 proof fn uses_are_counted(history: History, ordered: [Event], done: Int, at: Moment) {

@@ -22,6 +22,8 @@ None.
 13. A `--from` that's no later than the first event changes no row of any report.
 14. A period given as two dates counts every purchase from the first day through the last, so
     consecutive months miss none and count none twice.
+15. Repeating install or session rows, or reordering the rows, never changes who gets credit or
+    what's owed.
 
 ## Other rules
 - A return with no eligible ad goes to no campaign, and ends the old campaign's credit.
@@ -39,9 +41,10 @@ None.
   exactly 7 days later. A user is dormant at exactly the end of the inactivity period.
 - A day is 24 hours. Times are kept to the microsecond and printed in UTC, and one with a time of day
   needs an offset.
-- At one instant, ads come first, then installs, then sessions and purchases.
+- At one instant, ads come first, then installs, then sessions, then purchases.
 - An ad competes for one install or return at most, even if its window is longer than the lapse.
-- Rows have no ids, so two equal purchases both count. Of two equal ads, only one can win.
+- Of two equal ads, only one can win. Two equal purchases are two uses, so the second turns a user
+  active if the first won them back.
 - Amounts are in one currency, with at most two decimal places. A total that doesn't fit in 64 bits
   of cents is refused.
 - A bad row stops the run, and so does an ad for a campaign that the policy doesn't list, unless the
@@ -70,7 +73,7 @@ None.
 - An event belongs to the month of its own time. One that's added to the file late, with a time in or
   before a month that's over, can change that month's rows.
 - Any use of the app that turns a user active makes their fee due, even a session straight after the
-  install, or a repeated install row.
+  install, or a second install a microsecond later.
 - Network names are compared and sorted exactly as they're written, so "Findr", "findr" and "Findr "
   each have their own rows in the statement.
 - `--from` only chooses what's listed and counted. Earlier events still decide stages, credit,

@@ -82,6 +82,11 @@ follows it. Reports show that time. A written time of day never moves, even midn
 - **An install with only a date, or a dated session or purchase on any other day.** It's still at that
   day's start, so it comes before that day's timed ads, and they can't win that install or return.
 
+**Remove repeated purchases by hand,** as when exports overlap, since equal purchases all count. A
+user's installs at one instant count as one install, and their sessions at one instant as one session,
+however the time is written. So their sessions with the same date and no time count as one. An install
+and a session at one instant are two uses, and each repeated ad gets its own verdict.
+
 **A session that's logged at first launch makes a new user's fee due,** since any use after the
 install turns them active. An app that logs one will have almost no fees for new users waived.
 
@@ -182,7 +187,7 @@ period's `totals`, `users`, `claims`, `turns` and `purchases`.
 - **Stages.** A user becomes new, active, dormant and won back exactly when the rules above say,
   with no turn added or left out. Someone whose first use isn't an install starts as active, and is
   never new. A reinstall never makes anyone new, and nobody is won back or changes campaign within
-  the inactivity period after a use of the app.
+  the inactivity period after a use of the app. A repeated install or session turns nobody active.
 - **Credit.** At a first install or a return, the best of all that user's eligible ads takes the
   credit, so an eligible click beats any view. It goes to no campaign only if no ad is eligible,
   and never to an ad outside its window. It changes at no other time.
@@ -260,7 +265,8 @@ memory.
 - That reordering the events leaves the whole of the totals and turns the same.
 - The order of the charges, and the statement's "claimed". The charges and the statement are compared
   with the model in full.
-- That a month that's over keeps its rows, and that reordering the events changes no charge or row.
+- That a month that's over keeps its rows, and that neither reordering the events nor repeating
+  installs and sessions changes a charge or a row.
 - That a start no later than the first event changes no charge, and no row of the statement.
 - That the charges and the statement fail only if the replay does, or a total owed doesn't fit.
 - Size: every report is run on half a million events, with and without `--from`.

@@ -131,6 +131,7 @@ pub fn replay(policy: Policy, log: [Event], as_of: Moment) -> Report {
     prove identical(history, past.filter(event => event.user == id))
     prove identical(History { policy, events: history, as_of }, history_of(policy, log, as_of, id))
     proof revenue_only_grows(histories, users.size)
+    proof all_time_has_all_revenue(followed)
     all.add_user(followed, :all_time)
     users.push(User { id, journey: followed })
   }

@@ -16,13 +16,21 @@ pub spec fn Event.cents(self) -> Int {
 }
 
 // Events replay in this order. At one instant, ads come before the install that they led to, and
-// that before any use of the app, so the order of the input can't move credit.
+// that before any use of the app, so the order of the input can't move credit. Sessions have a step
+// of their own, so that no purchase comes between one and its repeats.
 pub fn Event.order(self) -> (Moment, Int) {
   step = match @action {
     :view(_) | :click(_) => 0
     :install => 1
-    :session | :purchase(_) => 2
+    :session => 2
+    :purchase(_) => 3
   }
 
   (@at, step)
+}
+
+// A user's installs at one instant count as one, and so do their sessions. Equal purchases and
+// equal ads all count.
+pub fn Event.repeats(self, other: Event) -> Bool {
+  @at == other.at and (@action, other.action) is (:install, :install) | (:session, :session)
 }

@@ -138,6 +138,13 @@ pub fn follow(policy: Policy, log: [Event], now: Moment) -> Journey {
     invariant every each in ordered[..done] { not rules.is_unlisted(policy, each) }
     invariant journey.has_replayed(history, ordered[..done])
 
+    proof repeats_are_adjacent(history, ordered, done)
+    if done > 0 and event.repeats(ordered[done - 1]) {
+      proof repeat_is_replayed(journey, history, ordered[..done], event)
+      prove identical(ordered[..done] + [event], ordered[..done + 1])
+      continue
+    }
+
     spec before = journey
     proof next_event_is_reached(journey, history, ordered, done)
     journey.pass_time(event.at, history)

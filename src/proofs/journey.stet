@@ -118,10 +118,37 @@ spec fn Journey.has_replayed(self, history: History, done: [Event]) -> Bool {
     }
 }
 
+spec fn is_repeat(done: [Event], next: Event) -> Bool {
+  any event in done { next.repeats(event) }
+}
+
+proof fn repeats_are_adjacent(history: History, ordered: [Event], done: Int) {
+  require is_replay_order(history, ordered), 0 <= done < ordered.size
+
+  claim is_repeat(ordered[..done], ordered[done])
+    == (done > 0 and ordered[done].repeats(ordered[done - 1]))
+
+  unfold is_replay_order(history, ordered)
+}
+
+proof fn next_use_is_counted(done: [Event], next: Event, at: Moment) {
+  claim uses_at(done + [next], at)
+    == uses_at(done, at) + Int(next.is_use() and next.at == at and not is_repeat(done, next))
+}
+
+proof fn repeat_is_replayed(journey: Journey, history: History, done: [Event], next: Event) {
+  require journey.has_replayed(history, done), done.last() is some(last) and next.repeats(last)
+
+  claim journey.has_replayed(history, done + [next])
+
+  if journey.last_use is some(at) { next_use_is_counted(done, next, at) }
+}
+
 proof fn next_event_is_reached(journey: Journey, history: History, ordered: [Event], done: Int) {
   require is_replay_order(history, ordered), 0 <= done < ordered.size
   require every event in history.events { event.at <= history.as_of }
   require journey.agrees_with(history), journey.has_replayed(history, ordered[..done])
+  require not is_repeat(ordered[..done], ordered[done])
 
   spec next = ordered[done]
   claim journey.has_reached(history, next.at) and journey.is_ready_for(history, next)
@@ -164,8 +191,11 @@ proof fn next_event_is_replayed(
   require journey.inactivity == before.inactivity, journey.inactivity > 0s
   require every event in done { event.at <= next.at }
   require before.last_use == next.at or uses_at(done, next.at) == 0
+  require not is_repeat(done, next)
 
   claim journey.has_replayed(history, done + [next])
+
+  if journey.last_use is some(at) { next_use_is_counted(done, next, at) }
 }
 
 proof fn end_is_reached(journey: Journey, history: History, ordered: [Event]) {
@@ -232,6 +262,7 @@ proof fn uses_are_counted(history: History, ordered: [Event], done: Int, at: Mom
   claim if done < ordered.size
       and ordered[done].is_use()
       and ordered[done].at == at
+      and not is_repeat(ordered[..done], ordered[done])
       and uses_at(ordered[..done], at) > 0 {
     history.has_two_uses_at(at)
   }

@@ -201,7 +201,7 @@ period's `totals`, `users`, `claims`, `turns` and `purchases`.
 - **Totals.** Each campaign's revenue and counts are those of its users' purchases, turns and
   verdicts. With the uncredited ones they add up to the overall totals, whose revenue is the sum of
   the purchases made by the report's time.
-- **Row order.** Reordering the events doesn't change who has a user's credit at any time.
+- **Row order.** Reordering or repeating events doesn't change who has a user's credit at any time.
 - **Refusals.** It fails exactly when, by the report's time, there's an ad for a campaign that isn't
   listed or more revenue than fits in 64 bits of cents.
 

@@ -50,6 +50,10 @@ spec fn is_won_by_a_click(policy: Policy, log: [Event], id: Text, turn: Turn) ->
 
 spec fn credit_at(turns: [Turn], at: Moment) -> Text? { (try turn_at(turns, at)).credit }
 
+spec fn have_same_rows(first: [Event], second: [Event]) -> Bool {
+  (every event in first { second.has(event) }) and every event in second { first.has(event) }
+}
+
 // A campaign wins a user only with a view or a click by that user, inside its window.
 pub proof fn no_credit_outside_a_window(
   policy: Policy,
@@ -180,26 +184,26 @@ pub proof fn no_revenue_without_an_ad(
   }
 }
 
-// Reordering the rows doesn't change who has a user's credit at any time.
-pub proof fn no_credit_from_row_order(
+// Reordering or repeating the rows doesn't change who has a user's credit at any time.
+pub proof fn no_credit_from_order_or_repeats(
   policy: Policy,
   log: [Event],
-  shuffled: [Event],
+  other_log: [Event],
   as_of: Moment,
   user: User,
   twin: User,
   at: Moment,
 ) {
-  require is_permutation(log, shuffled)
+  require have_same_rows(log, other_log)
   require replay(policy, log, as_of) returns report and report.users.has(user)
-  require replay(policy, shuffled, as_of) returns other and other.users.has(twin)
+  require replay(policy, other_log, as_of) returns other and other.users.has(twin)
   require user.id == twin.id
 
   claim credit_at(user.journey.turns, at) == credit_at(twin.journey.turns, at)
 
   spec (first, second) =
-    (history_of(policy, log, as_of, user.id), history_of(policy, shuffled, as_of, user.id))
-  shuffling_keeps_histories(policy, log, shuffled, as_of, user.id)
+    (history_of(policy, log, as_of, user.id), history_of(policy, other_log, as_of, user.id))
+  same_rows_give_same_histories(policy, log, other_log, as_of, user.id)
   same_events_give_same_credit(first, second, user.journey.turns, twin.journey.turns, at)
 }
 

@@ -116,26 +116,23 @@ proof fn credit_is_from_last_contest(turns: [Turn], at: Moment) {
 spec fn have_same_events(first: History, second: History) -> Bool {
   identical(first.policy, second.policy)
     and first.as_of == second.as_of
-    and (every event in first.events { second.events.has(event) })
-    and every event in second.events { first.events.has(event) }
+    and have_same_rows(first.events, second.events)
 }
 
-proof fn shuffling_keeps_histories(
+proof fn same_rows_give_same_histories(
   policy: Policy,
   log: [Event],
-  shuffled: [Event],
+  other_log: [Event],
   as_of: Moment,
   id: Text,
 ) {
-  require is_permutation(log, shuffled)
+  require have_same_rows(log, other_log)
 
   claim have_same_events(
     history_of(policy, log, as_of, id),
-    history_of(policy, shuffled, as_of, id),
+    history_of(policy, other_log, as_of, id),
   )
 
-  // Each history is picked out of its own log, and the two logs have the same rows.
-  permutation_has_same_items(log, shuffled)
   history_is_from_log(policy, log, as_of, id)
 }
 

@@ -827,6 +827,51 @@ test "bad input exits with 1, and prints no report" with scenarios {
   })
 }
 
+test "purchases in two currencies are refused, even outside the period" with scenarios {
+  with_example(() => {
+    write_file(
+      "events",
+      """
+        time,user,event,campaign,amount,currency
+        2026-03-01,ann,purchase,,1.00,USD
+        2026-03-02,bob,purchase,,1500,JPY
+        """,
+    )
+    period = each("", " --at 2026-03-01", " --from 2026-04-01 --at 2026-04-30")
+    expect run_command("{each(ReportName.all).name} policy events{period}") == CommandResult {
+      exit_code: 1,
+      stderr: "credit: events: line 3: the currency differs from an earlier purchase's\n",
+    }
+  })
+}
+
+test "a currency's case and spaces don't matter, nor do empty cells or other events"
+    with scenarios {
+  with_example(() => {
+    write_file("policy", feed_policy)
+    write_file(
+      "events",
+      """
+        time,user,event,campaign,amount,Currency
+        2026-03-01,ann,click,feed,,EUR
+        2026-03-02,ann,install,,,
+        2026-03-03,ann,purchase,,1.00,USD
+        2026-03-04,ann,purchase,,2.00, usd
+        2026-03-05,bob,purchase,,4.00,
+        """,
+    )
+    lines = """
+      As of 2026-03-05T00:00:00Z
+
+      campaign  network  new  won back  users held  rejected ads  purchases  revenue
+      feed      Chatter    1         0           1             0          2     3.00
+      (none)               0         0           1             0          1     4.00
+      (all)                1         0           2             0          3     7.00
+      """
+    expect run_command("totals policy events") == CommandResult { stdout: "{lines}\n" }
+  })
+}
+
 test "a wrong command line or a missing file exits with 2" with scenarios {
   with_example(() => {
     expect run_command("totals policy x")

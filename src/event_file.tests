@@ -98,6 +98,45 @@ test "rows with only a date never cost a campaign the user who installed that da
   expect total.revenue.units == uses_that_day.sum(paid => 100 * Int(paid else 0))
 }
 
+table Currency | spellings: [Str; 3] {
+  unstated     | ["", " ", "\u{a0}"]
+  dollar       | ["USD", "usd", " Usd\t"]
+  yen          | ["JPY", "jpy ", "\u{a0}JPY"]
+  rouble       | ["руб", "РУБ", " Руб "]
+}
+
+type Variation = Int where 0 <= it <= 2
+data PricedRow { kind: Kind, currency: Currency, spelling: Variation }
+
+test "a file is read exactly if its purchases name no more than one currency" (
+  rows: List<PricedRow>,
+) {
+  // Repeated headings are read another way, so some of these have them.
+  (headings, before, after) = each(
+    ("currency", "", ""),
+    (" CURRENCY ", "", ""),
+    ("id,id,Currency", "1,2,", ""),
+    ("currency,currency", "", ",EUR"),
+    ("currency,currency", "EUR,", ""),
+  )
+  var text = "{headings},{header}", named = Set<Currency>()
+  for i, row in rows {
+    campaign = if row.kind is :view | :click { "search" } else { "" }
+    amount = if row.kind is :purchase { "1" } else { "" }
+    currency = row.currency.spellings[row.spelling]
+    text.add("{before}{currency}{after},1970-01-01,u{i},{row.kind.name},{campaign},{amount}\n")
+    if row.kind is :purchase and row.currency is not :unstated { named.add(row.currency) }
+    if named.size > 1 {
+      later = "{before}GBP{after},1970-01-01,ann,purchase,,1\n"
+      expect complaint(text + later)
+        == "line {i + 2}: the currency differs from an earlier purchase's"
+      return
+    }
+  }
+
+  expect parse(text).size == rows.size
+}
+
 test "a header is needed, and rows aren't" {
   expect parse(header).is_empty()
   expect parse("") fails MissingColumn { name: "time" }

@@ -45,8 +45,9 @@ None.
 - An ad competes for one install or return at most, even if its window is longer than the lapse.
 - Of two equal ads, only one can win. Two equal purchases are two uses, so the second turns a user
   active if the first won them back.
-- Amounts are in one currency, with at most two decimal places. A total that doesn't fit in 64 bits
-  of cents is refused.
+- Amounts have at most two decimal places. A total that doesn't fit in 64 bits of cents is refused.
+- Headings are matched without regard to case or spaces around them. If several columns are headed
+  `currency`, each is checked by itself, and they needn't agree with each other.
 - A bad row stops the run, and so does an ad for a campaign that the policy doesn't list, unless the
   ad is after the report's time. A campaign or an amount on an event that has no use for it is a bad
   row. Other columns are ignored, but unknown fields in the policy are refused.

@@ -71,6 +71,10 @@ may also have these terms, where an amount is a string such as `"2.50"`:
 `session`, or a `purchase`, with an amount. They're all held in memory: five million take 5 to 10
 seconds and about 2 GB.
 
+**All amounts are in one currency,** in the policy and the events, and nothing is converted. If the file
+has a `currency` column, two purchases with different values in it are a mistake, even outside the
+report's period. Case, surrounding spaces, empty cells and the cells of other events don't count.
+
 **A time** is RFC 3339, or a date for that day's start in UTC. But a session or a purchase with only a
 date, on the UTC day of that user's earliest install in the file, takes that install's time, and so
 follows it. Reports show that time. A written time of day never moves, even midnight.
@@ -249,7 +253,7 @@ charges and the `Statement`. They know only the events that they're given, so a 
 as new if that user's earlier rows were cut from the file.
 
 They say nothing of a call that crashes. The library's own code, parsing included, is proved to have
-no bad index, conversion or overflow, unless a count passes 64 bits. That leaves its three calls of
+no bad index, conversion or overflow, unless a count passes 64 bits. That leaves its four calls of
 `panic`, which say what they assume, any panic in Stet's libraries or the command, and running out of
 memory.
 

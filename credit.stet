@@ -69,7 +69,8 @@ pub type StartTooLate = periods.StartTooLate
 // Reads a policy from JSON.
 pub fn parse_policy(source: [u8]) -> Policy fails json.Error { policy.parse(source) }
 
-// Reads events from CSV, with the columns time, user, event, campaign and amount.
+// Reads events from CSV, with the columns time, user, event, campaign and amount. If there's a
+// currency column, the purchases have to agree in it.
 pub fn parse_events(text: Str) -> List<Event>
     fails BadRow | MissingColumn | csv.ParseError | csv.RecordError {
   event_file.parse(text)

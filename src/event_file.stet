@@ -1,6 +1,7 @@
 // Reads events from CSV, with the columns time, user, event, campaign and amount.
 import csv
 import time
+import unicode
 import ./events { Action, Event, Money, Price }
 import ./names
 
@@ -49,6 +50,7 @@ pub table Mistake | message: Str {
   no_amount       | "a purchase needs an amount"
   stray_amount    | "only a purchase can have an amount"
   negative_amount | "an amount can't be negative"
+  mixed_currency  | "the currency differs from an earlier purchase's"
 }
 
 pub data BadRow { line: Int, mistake: Mistake }
@@ -62,25 +64,44 @@ data Row { time: When, user: Text, event: Kind, campaign: Text, amount: Money? }
 
 Row is csv.Csv
 
-// Returns the events in the order of their rows. Other columns are ignored.
+// A column that's headed `currency`, and the first value that a purchase has had in it.
+data CurrencyColumn { position: Int, first: Text? = none }
+
+fn CurrencyColumn.add_purchase(edit self, cells: [Text]) {
+  currency = names.trim(cells.get(@position) else panic("each row has a cell for every heading"))
+  if currency.is_empty() { return }
+  if @first is some(first) {
+    if not unicode.equals_no_case(currency, first) { fail Mistake.mixed_currency }
+  } else {
+    @first = currency
+  }
+}
+
+// Returns the events in the order of their rows. Other columns are ignored, apart from `currency`.
 pub fn parse(text: Str) -> List<Event> {
-  renames = renames_for_repeats(text)
-  if renames.is_empty() { return parse_rows(text) }
+  var header = csv.reader(text, ','), currencies = List<CurrencyColumn>()
+  _ = header.next()  // An empty file has no headings, and is refused for a missing column.
+  for position, heading in header.row {
+    if column_name(heading) == "currency" { currencies.push(CurrencyColumn { position }) }
+  }
+
+  renames = renames_for_repeats(header)
+  if renames.is_empty() { return parse_rows(text, currencies) }
   renamed = csv.with_changes(text, csv.Writer.for_programs(','), renames) catch csv.MissingRow(_) {
     panic("the header was just read")
   }
 
-  parse_rows(renamed)
+  parse_rows(renamed, currencies)
 }
 
 fn column_name(heading: Str) -> Text { heading.trim().lower_ascii() }
 
-// The CSV reader refuses any repeated heading. If there is one, these number the unused columns.
-fn renames_for_repeats(text: Str) -> List<csv.Change> {
-  var header = csv.reader(text, ','), renames = List<csv.Change>()
-  if not header.next() { return [] }
+// The CSV reader refuses any repeated heading. If there is one, these number the columns that a Row
+// doesn't have.
+fn renames_for_repeats(header: csv.Reader) -> List<csv.Change> {
   distinct_names = Set.of(header.row.map(heading => column_name(heading)))
   if distinct_names.size == header.row.size { return [] }
+  var renames = List<csv.Change>()
   for column, heading in header.row {
     if csv.column_names<Row>().has(column_name(heading)) { continue }
     renames.push(:set(header.row_number, column, "{column} {heading}"))
@@ -89,7 +110,7 @@ fn renames_for_repeats(text: Str) -> List<csv.Change> {
   renames
 }
 
-fn parse_rows(text: Str) -> List<Event> {
+fn parse_rows(text: Str, take currencies: List<CurrencyColumn>) -> List<Event> {
   var reader = csv.named_reader(text, ','), log = List<Event>(), dated_uses = List<Size>()
   reader.rename_columns(column_name)
   for name in csv.column_names<Row>() {
@@ -101,6 +122,12 @@ fn parse_rows(text: Str) -> List<Event> {
     if reader.row.all(cell => cell.is_blank()) { continue }
     row = reader.decode<Row>(csv.RecordOptions { trim_cells: true })
     event = row.to_event() catch mistake { fail BadRow { line: reader.line, mistake } }
+    if row.event is :purchase {
+      for edit column in currencies {
+        column.add_purchase(reader.row) catch mistake { fail BadRow { line: reader.line, mistake } }
+      }
+    }
+
     if row.time is :day(_) and row.event is :session | :purchase { dated_uses.push(log.size) }
     log.push(event)
   }

@@ -872,6 +872,25 @@ test "a currency's case and spaces don't matter, nor do empty cells or other eve
   })
 }
 
+test "ditto marks that enclose a row are refused, even outside the period" with scenarios {
+  with_example(() => {
+    write_file(
+      "events",
+      """
+        time,user,event,campaign,amount,note
+        2026-03-01,ann,purchase,,10.00,gift
+        2026-03-02,ann,purchase,,10.00,"
+        2026-03-03,ann,purchase,,10.00,"
+        """,
+    )
+    period = each("", " --at 2026-03-01", " --from 2026-04-01 --at 2026-04-30")
+    expect run_command("{each(ReportName.all).name} policy events{period}") == CommandResult {
+      exit_code: 1,
+      stderr: "credit: events: line 3: a cell has a line break in it, so check its quotes\n",
+    }
+  })
+}
+
 test "a wrong command line or a missing file exits with 2" with scenarios {
   with_example(() => {
     expect run_command("totals policy x")

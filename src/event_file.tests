@@ -137,6 +137,52 @@ test "a file is read exactly if its purchases name no more than one currency" (
   expect parse(text).size == rows.size
 }
 
+// What someone might type in an unused column, with no thought for CSV's quoting.
+table Note     | typed: Str       | is_whole_cell: Bool {
+  plain        | "gift"           | true
+  empty        | ""               | true
+  quoted_comma | `"a, b"`         | true
+  quoted_quote | `"a ""b"""`      | true
+  ditto        | `"`              | false
+  opening      | `"as above`      | false
+  closing      | `a screen of 6"` | false
+}
+
+test "a file that's accepted has an event for every row that was typed" (
+  heading: Note,
+  notes: List<Note>,
+) {
+  (position, ending) = (each(0, 2, 5), each("\n", "\r\n"))
+  var lines = List<Text>()
+  for i, note in [heading] + notes {
+    var cells: List<Text> = if i == 0 {
+      ["time", "user", "event", "campaign", "amount"]
+    } else {
+      ["1970-01-01", "ann", "purchase", "", "{i}"]
+    }
+
+    cells.insert(position, note.typed)
+    lines.push(cells.join(","))
+  }
+
+  log = parse(lines.join(ending)) catch _ {
+    expect not heading.is_whole_cell or notes.any(note => not note.is_whole_cell)
+    return
+  }
+
+  expect log == List.filled_by(notes.size, i => on(0, :purchase(Money.units(100 * (i + 1)))))
+}
+
+test "a line break in any cell is refused, with the line where its row starts" {
+  var cells: List<Text> =
+    each(["1970-01-01", "ann", "purchase", "", "1", "USD", "gift"], ["", "", "", "", "", "", ""])
+  cells[each(0..7)] += each("\n", "\r\n", "\r", "\n\n")
+  var file = csv.Writer.for_programs(',')
+  file.write_row(cells)
+  expect complaint("time,user,event,campaign,amount,currency,\"a\nnote\"\n\n" + file.take_text())
+    == "line 4: a cell has a line break in it, so check its quotes"
+}
+
 test "a header is needed, and rows aren't" {
   expect parse(header).is_empty()
   expect parse("") fails MissingColumn { name: "time" }

@@ -24,6 +24,7 @@ None.
     consecutive months miss none and count none twice.
 15. Repeating install or session rows, or reordering the rows, never changes who gets credit or
     what's owed.
+16. No event in an accepted file is lost inside another row.
 
 ## Other rules
 - A return with no eligible ad goes to no campaign, and ends the old campaign's credit.
@@ -51,6 +52,8 @@ None.
 - A bad row stops the run, and so does an ad for a campaign that the policy doesn't list, unless the
   ad is after the report's time. A campaign or an amount on an event that has no use for it is a bad
   row. Other columns are ignored, but unknown fields in the policy are refused.
+- A line break is a CR or an LF. A cell with one is refused even if its row is otherwise blank. The
+  policy may have one inside a campaign's name, but no ad in a file can then name that campaign.
 - User ids and campaign names are compared exactly, after spaces around a cell are dropped,
   including no-break and zero-width ones. The command refuses a campaign named `(none)` or `(all)`.
 - "Users held" includes dormant users. People who only saw ads are listed by `users`, and are in no

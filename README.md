@@ -71,6 +71,10 @@ may also have these terms, where an amount is a string such as `"2.50"`:
 `session`, or a `purchase`, with an amount. They're all held in memory: five million take 5 to 10
 seconds and about 2 GB.
 
+**Below the headings, no cell may have a line break in it,** in any column, even outside the report's
+period. Two stray quotes, such as ditto marks, would otherwise hide the rows between them. The message
+gives the line where the row starts. A quoted cell may have commas and doubled quotes.
+
 **All amounts are in one currency,** in the policy and the events, and nothing is converted. If the file
 has a `currency` column, two purchases with different values in it are a mistake, even outside the
 report's period. Case, surrounding spaces, empty cells and the cells of other events don't count.

@@ -51,6 +51,7 @@ pub table Mistake | message: Str {
   stray_amount    | "only a purchase can have an amount"
   negative_amount | "an amount can't be negative"
   mixed_currency  | "the currency differs from an earlier purchase's"
+  line_break      | "a cell has a line break in it, so check its quotes"
 }
 
 pub data BadRow { line: Int, mistake: Mistake }
@@ -63,6 +64,8 @@ type Kind = view | click | install | session | purchase
 data Row { time: When, user: Text, event: Kind, campaign: Text, amount: Money? }
 
 Row is csv.Csv
+
+const line_breaks = ascii_set("\r\n")
 
 // A column that's headed `currency`, and the first value that a purchase has had in it.
 data CurrencyColumn { position: Int, first: Text? = none }
@@ -118,6 +121,11 @@ fn parse_rows(text: Str, take currencies: List<CurrencyColumn>) -> List<Event> {
   }
 
   while reader.next() {
+    // Two stray quotes make one cell of all the rows between them.
+    if reader.row.any(cell => cell.find_in(line_breaks) is not none) {
+      fail BadRow { line: reader.line, mistake: :line_break }
+    }
+
     // A spreadsheet saves a blank row as commas.
     if reader.row.all(cell => cell.is_blank()) { continue }
     row = reader.decode<Row>(csv.RecordOptions { trim_cells: true })

@@ -1,6 +1,6 @@
 import random
 import ./credit
-import ./samples { Padding, day, on, sample_policy }
+import ./samples { Padding, day, on, on_one_line, sample_policy }
 
 const header = "time,user,event,campaign,amount\n"
 
@@ -36,7 +36,10 @@ test "other columns may share a name" {
   expect parse(text) == [on(0, :install)]
 }
 
-test "other columns change nothing, whatever they have" (others: List<(Text, Text)>, seed: u32) {
+test "other columns change nothing, whatever they have on one line" (
+  others: List<(Text, Text)>,
+  seed: u32,
+) {
   used: List<(Text, Text)> = [
     ("time", "1970-01-01"),
     ("user", "ann"),
@@ -44,7 +47,9 @@ test "other columns change nothing, whatever they have" (others: List<(Text, Tex
     ("campaign", ""),
     ("amount", "4.5"),
   ]
-  unused = others.filter(other => not used.any(each => other.0.lower_ascii().contains(each.0)))
+  unused = others
+    .filter(other => not used.any(each => other.0.lower_ascii().contains(each.0)))
+    .map(((heading, cell)) => (heading, on_one_line(cell)))
   var columns = used + unused + unused.first_items(each(0, 3)), rng = random.new(seed)
   rng.shuffle(edit columns)
   var file = csv.Writer.for_programs(',')
@@ -64,11 +69,14 @@ test "a column that's used can't be repeated" {
 }
 
 test "a name is read whole, and without the spaces around it" (inner: Text, padding: Padding) {
-  (user, campaign) = ("0Ü{inner}-6D92078A-8246-4BA4-AE5B-76104861E7DC", "Été {inner}0")
+  middle = on_one_line(inner)
+  (user, campaign) = ("0Ü{middle}-6D92078A-8246-4BA4-AE5B-76104861E7DC", "Été {middle}0")
   var file = csv.Writer.for_programs(',')
-  file.write_row(["1970-01-01", padding.around(user), "view", padding.around(campaign), ""])
-  file.write_row(["1970-01-01", padding.around(user), "click", padding.around(campaign), ""])
-  file.write_row(["1970-01-01", padding.around(user), "install", padding.around(""), ""])
+  for (kind, name) in [("view", campaign), ("click", campaign), ("install", "")] {
+    cells: List<Text> = ["1970-01-01", padding.around(user), kind, padding.around(name), ""]
+    file.write_row(cells.map(cell => on_one_line(cell)))
+  }
+
   expect parse(header + file.take_text())
     == [on(0, :view(campaign), user), on(0, :click(campaign), user), on(0, :install, user)]
 }

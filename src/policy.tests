@@ -1,6 +1,6 @@
 import csv
 import ./event_file
-import ./samples { Padding, on }
+import ./samples { Padding, on, on_one_line }
 
 const sample = """
   \{"inactivity": "30d", "campaigns": \{
@@ -56,7 +56,7 @@ test "a mistake in a policy is refused, with its reason" {
   expect complaint(sample.replace("video", "search")).contains("appears twice")
 }
 
-test "an event can name any campaign that a policy can" (core: Text, padding: Padding) {
+test "an event can name any one-line campaign that a policy can" (core: Text, padding: Padding) {
   plain = "a{core}z"
   name: Text = each(plain, core, padding.around(plain), padding.around(""))
   policy = parse(sample.replace(`"video"`, json.encode(name))) catch _ {
@@ -68,7 +68,12 @@ test "an event can name any campaign that a policy can" (core: Text, padding: Pa
     var file = csv.Writer.for_programs(',')
     file.write_row(["time", "user", "event", "campaign", "amount"])
     file.write_row(["1970-01-01", "ann", "click", listed, ""])
-    expect event_file.parse(file.take_text()) == [on(0, :click(listed))]
+    text = file.take_text()
+    if listed == on_one_line(listed) {
+      expect event_file.parse(text) == [on(0, :click(listed))]
+    } else {
+      expect event_file.parse(text) fails event_file.BadRow { line: 2, mistake: :line_break }
+    }
   }
 }
 

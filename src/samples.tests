@@ -46,3 +46,6 @@ pub fn Padding.around(self, name: Str) -> Text {
 pub fn on(n: Int, take action: Action, user: Str = "ann") -> Event {
   Event { at: day(n), user, action }
 }
+
+// An events file can't have a line break below its headings.
+pub fn on_one_line(cell: Str) -> Text { cell.replace("\r", " ").replace("\n", " ") }

@@ -191,6 +191,15 @@ test "a line break in any cell is refused, with the line where its row starts" {
     == "line 4: a cell has a line break in it, so check its quotes"
 }
 
+test "a heading can have a line break, but can't enclose an event" {
+  row = "1970-01-01,ann,purchase,,1,"
+  with_heading = "time,user,event,campaign,amount,"
+  heading = each("order\nnote", "a\r\nb", "sent by\n1970-01-01", "session,\npurchase")
+  expect parse("{with_heading}\"{heading}\"\n{row}") == [on(0, :purchase(1))]
+  expect complaint("{with_heading}\"\n{row}\"\n{row}")
+    == "line 1: a heading runs on into an event's row, so check its quotes"
+}
+
 test "a header is needed, and rows aren't" {
   expect parse(header).is_empty()
   expect parse("") fails MissingColumn { name: "time" }

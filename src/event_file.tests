@@ -156,11 +156,7 @@ table Note     | typed: Str       | is_whole_cell: Bool {
   closing      | `a screen of 6"` | false
 }
 
-test "a file that's accepted has an event for every row that was typed" (
-  heading: Note,
-  notes: List<Note>,
-) {
-  (position, ending) = (each(0, 2, 5), each("\n", "\r\n"))
+fn expect_no_row_lost(heading: Note, notes: [Note], position: Size, ending: Str) {
   var lines = List<Text>()
   for i, note in [heading] + notes {
     var cells: List<Text> = if i == 0 {
@@ -179,6 +175,24 @@ test "a file that's accepted has an event for every row that was typed" (
   }
 
   expect log == List.filled_by(notes.size, i => on(0, :purchase(Money.units(100 * (i + 1)))))
+}
+
+test "a file that's accepted has an event for every row that was typed" (
+  heading: Note,
+  notes: List<Note>,
+) {
+  expect_no_row_lost(heading, notes, each(0, 2, 5), each("\n", "\r\n"))
+}
+
+// A long drawn file nearly always has some stray quote that gets it refused.
+test "no file of two rows loses one, whatever its notes" {
+  for heading in Note.all {
+    for first in Note.all {
+      for second in Note.all {
+        for position in 0..=5 { expect_no_row_lost(heading, [first, second], position, "\n") }
+      }
+    }
+  }
 }
 
 test "a line break in any cell is refused, with the line where its row starts" {

@@ -1,7 +1,9 @@
 # Notes
 
 ## Open questions about the spec
-None.
+- **Should every line break in a heading be refused?** Here, no, since the limit is for cells below
+  the headings. But a stray quote in a heading can hide rows too, against rule 16. So the headings are
+  refused if a later line of them has both a time and a kind of event between its commas.
 
 ## Rules that must always hold
 1. Each purchase is credited to exactly one campaign or to none, so the totals match revenue.

@@ -73,7 +73,8 @@ seconds and about 2 GB.
 
 **Below the headings, no cell may have a line break in it,** in any column, even outside the report's
 period. Two stray quotes, such as ditto marks, would otherwise hide the rows between them. The message
-gives the line where the row starts. A quoted cell may have commas and doubled quotes.
+gives the line where the row starts. A quoted cell may have commas and doubled quotes. A heading may
+have a line break, unless what follows it looks like an event's row.
 
 **All amounts are in one currency,** in the policy and the events, and nothing is converted. If the file
 has a `currency` column, two purchases with different values in it are a mistake, even outside the

@@ -52,6 +52,7 @@ pub table Mistake | message: Str {
   negative_amount | "an amount can't be negative"
   mixed_currency  | "the currency differs from an earlier purchase's"
   line_break      | "a cell has a line break in it, so check its quotes"
+  enclosed_event  | "a heading runs on into an event's row, so check its quotes"
 }
 
 pub data BadRow { line: Int, mistake: Mistake }
@@ -84,6 +85,7 @@ fn CurrencyColumn.add_purchase(edit self, cells: [Text]) {
 pub fn parse(text: Str) -> List<Event> {
   var header = csv.reader(text, ','), currencies = List<CurrencyColumn>()
   _ = header.next()  // An empty file has no headings, and is refused for a missing column.
+  if encloses_an_event(header.row) { fail BadRow { line: header.line, mistake: :enclosed_event } }
   for position, heading in header.row {
     if column_name(heading) == "currency" { currencies.push(CurrencyColumn { position }) }
   }
@@ -98,6 +100,17 @@ pub fn parse(text: Str) -> List<Event> {
 }
 
 fn column_name(heading: Str) -> Text { heading.trim().lower_ascii() }
+
+// A heading may have a line break. But if a line after it has a time and a kind of event, that's a
+// row which a stray quote has taken in.
+fn encloses_an_event(headings: [Text]) -> Bool {
+  typed = headings.join(",")
+  first_break = typed.find_in(line_breaks) else return false
+  typed[first_break..].split_in(line_breaks).any(line => {
+    line.split(',').any(cell => When.read(cell.trim()) is not none)
+      and line.split(',').any(cell => Kind.from_name(cell.trim()) is not none)
+  })
+}
 
 // The CSV reader refuses any repeated heading. If there is one, these number the columns that a Row
 // doesn't have.

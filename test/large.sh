@@ -71,6 +71,23 @@ expect_same "a period's debts" "$(cents charges.part 7)" "$(cents statement.part
 expect_same "a period's users" "$(tail -n +2 events.part | cut -d, -f2 | sort -u | wc -l)" \
   "$(rows users.part)"
 
+# A date for --at takes in its whole day, so two periods that meet have all the revenue.
+"$PROGRAM" totals policy.json events.csv --at 2026-07-14 --csv | tr -d '"' > totals.early
+expect_same "revenue in two periods" "$(cents events.csv 5)" \
+  "$(($(cents totals.early 8) + $(cents totals.part 8)))"
+
+# Here sessions and purchases have only dates, and there's a currency. Repeating every install and
+# session changes no charge, and one purchase in another currency stops the run.
+sed -E '/,(session|purchase),/s/T[0-9:]+Z//; 1s/$/,currency/; 2,$s/$/,USD/' events.csv > dated.csv
+{ cat dated.csv; grep -E ',(install|session),' dated.csv; } > overlapping.csv
+"$PROGRAM" charges policy.json dated.csv > dated.out
+"$PROGRAM" charges policy.json overlapping.csv | cmp - dated.out
+echo "2026-01-01,ann,purchase,,1500,JPY" >> dated.csv
+code=0
+"$PROGRAM" charges policy.json dated.csv 2> err || code=$?
+expect_same "the exit code for two currencies" 1 $code
+grep -q "line $(($(wc -l < dated.csv))): the currency" err
+
 # One user is won back by a purchase 100,000 times, and each brings a fee and a share.
 sed 's/"30d"/"1s"/' policy.json > restless.json
 awk 'BEGIN {

@@ -52,6 +52,23 @@ fn main() {
   _ = credit.replay(policy, [stray], as_of) catch credit.UnknownCampaign(unknown) {
     Console.print("unknown: {unknown.name}")
   }
+
+  rows = """
+    time,user,event,campaign,amount,currency
+    2026-03-01,ann,click,spring-feed,,
+    2026-03-02,ann,purchase,,10.00,USD
+    2026-03-02T10:00:00Z,ann,install,,,
+    2026-03-02T10:00:00Z,ann,install,,,
+    """
+  for user in credit.replay(policy, credit.parse_events(rows), as_of).users {
+    Console.print("{user.id}: {user.journey.credit() else "none"}, {user.journey.reinstalls} reinstalls")
+  }
+
+  for currency in ["JPY", "\"USD\n\""] {
+    _ = credit.parse_events("{rows}\n2026-03-03,ann,purchase,,1,{currency}") catch credit.BadRow(bad) {
+      Console.print("line {bad.line}: {bad.mistake.name}")
+    }
+  }
 }
 END
 cp "$library/example/policy.json" "$library/example/events.csv" src
@@ -79,4 +96,7 @@ charges: 2
 owed: 4.00
 too late
 unknown: radio
+ann: spring-feed, 0 reinstalls
+line 6: mixed_currency
+line 6: line_break
 END

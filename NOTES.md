@@ -53,7 +53,7 @@
   `currency`, each is checked by itself, and they needn't agree with each other.
 - A bad row stops the run, and so does an ad for a campaign that the policy doesn't list, unless the
   ad is after the report's time. A campaign or an amount on an event that has no use for it is a bad
-  row. Other columns are ignored, but unknown fields in the policy are refused.
+  row. Unknown columns are allowed, but unknown fields in the policy are refused.
 - A line break is a CR or an LF. A cell with one is refused even if its row is otherwise blank. The
   policy may have one inside a campaign's name, but no ad in a file can then name that campaign.
 - User ids and campaign names are compared exactly, after spaces around a cell are dropped,

@@ -267,7 +267,10 @@ memory.
 - Reading the two files, choosing the report's time, and all that's printed, including the wording
   of reasons and the ends of windows. All seven reports, as tables and as CSV, are compared with a
   slow model on generated files, and what's said of a pending ad is played out. Names and unused
-  columns are generated too. Bad input, messages and exit codes are tested by examples.
+  columns are generated too, and so are currencies and stray quotes. Other bad input, messages and
+  exit codes are tested by examples.
+- What a date means: that a dated session or purchase follows that day's first install, and that
+  consecutive periods given as dates count each purchase once.
 - That another project can add the library, and that credit.stet passes its calls on.
 - The order of a user's verdicts and purchases, and the count of reinstalls. The library is compared
   with the same model, on times down to the microsecond.

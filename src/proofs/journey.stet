@@ -127,21 +127,12 @@ proof fn repeats_are_adjacent(history: History, ordered: [Event], done: Int) {
 
   claim is_repeat(ordered[..done], ordered[done])
     == (done > 0 and ordered[done].repeats(ordered[done - 1]))
-
-  unfold is_replay_order(history, ordered)
-}
-
-proof fn next_use_is_counted(done: [Event], next: Event, at: Moment) {
-  claim uses_at(done + [next], at)
-    == uses_at(done, at) + Int(next.is_use() and next.at == at and not is_repeat(done, next))
 }
 
 proof fn repeat_is_replayed(journey: Journey, history: History, done: [Event], next: Event) {
   require journey.has_replayed(history, done), done.last() is some(last) and next.repeats(last)
 
   claim journey.has_replayed(history, done + [next])
-
-  if journey.last_use is some(at) { next_use_is_counted(done, next, at) }
 }
 
 proof fn next_event_is_reached(journey: Journey, history: History, ordered: [Event], done: Int) {
@@ -194,8 +185,6 @@ proof fn next_event_is_replayed(
   require not is_repeat(done, next)
 
   claim journey.has_replayed(history, done + [next])
-
-  if journey.last_use is some(at) { next_use_is_counted(done, next, at) }
 }
 
 proof fn end_is_reached(journey: Journey, history: History, ordered: [Event]) {

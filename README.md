@@ -84,12 +84,13 @@ report's period. Case, surrounding spaces, empty cells and the cells of other ev
 date, on the UTC day of that user's earliest install in the file, takes that install's time, and so
 follows it. Reports show that time. A written time of day never moves, even midnight.
 
-**Check the times,** since any of these can cost a campaign its credit:
+**Check the times,** since either of these can cost a campaign its credit:
 
 - **A session that's logged before its install,** even by a second. The user is taken to have had the
   app already, so the install is a reinstall.
-- **An install with only a date, or a dated session or purchase on any other day.** It's still at that
-  day's start, so it comes before that day's timed ads, and they can't win that install or return.
+- **An install with only a date,** or a dated session or purchase that isn't on the day of the first
+  install. It's still at that day's start, so it comes before that day's timed ads, and they can't win
+  that install or return.
 
 **Remove repeated purchases by hand,** as when exports overlap, since equal purchases all count. A
 user's installs at one instant count as one install, and their sessions at one instant as one session,

@@ -2,8 +2,9 @@
 
 ## Open questions about the spec
 - **Should every line break in a heading be refused?** Here, no, since the limit is for cells below
-  the headings. But a stray quote in a heading can hide rows too, against rule 16. So the headings are
-  refused if a later line of them has both a time and a kind of event between its commas.
+  the headings. But a stray quote in a heading can hide rows too, against rule 16. So a heading is
+  refused if a later line of it has both a time and a kind of event between its commas. In a file with
+  no other row, that goes for the headings taken together.
 
 ## Rules that must always hold
 1. Each purchase is credited to exactly one campaign or to none, so the totals match revenue.

@@ -85,7 +85,7 @@ fn CurrencyColumn.add_purchase(edit self, cells: [Text]) {
 pub fn parse(text: Str) -> List<Event> {
   var header = csv.reader(text, ','), currencies = List<CurrencyColumn>()
   _ = header.next()  // An empty file has no headings, and is refused for a missing column.
-  if encloses_an_event(header.row) { fail BadRow { line: header.line, mistake: :enclosed_event } }
+  if encloses_an_event(copy header) { fail BadRow { line: header.line, mistake: :enclosed_event } }
   for position, heading in header.row {
     if column_name(heading) == "currency" { currencies.push(CurrencyColumn { position }) }
   }
@@ -101,10 +101,16 @@ pub fn parse(text: Str) -> List<Event> {
 
 fn column_name(heading: Str) -> Text { heading.trim().lower_ascii() }
 
-// A heading may have a line break. But if a line after it has a time and a kind of event, that's a
-// row which a stray quote has taken in.
-fn encloses_an_event(headings: [Text]) -> Bool {
-  typed = headings.join(",")
+// A heading may have a line break, but a stray quote in one can take in the rows below. If that
+// quote closes in an earlier column, the rest of its row turns into headings. Any row after it is
+// then refused for its length, so that only needs looking for when there's none.
+fn encloses_an_event(take header: csv.Reader) -> Bool {
+  header.row.any(heading => runs_into_an_event(heading))
+    or (runs_into_an_event(header.row.join(",")) and not header.next())
+}
+
+// Whether any line but the first has a time and a kind of event.
+fn runs_into_an_event(typed: Str) -> Bool {
   first_break = typed.find_in(line_breaks) else return false
   typed[first_break..].split_in(line_breaks).any(line => {
     line.split(',').any(cell => When.read(cell.trim()) is not none)

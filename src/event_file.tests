@@ -214,6 +214,20 @@ test "a heading can have a line break, but can't enclose an event" {
     == "line 1: a heading runs on into an event's row, so check its quotes"
 }
 
+test "headings that only name a day and a kind of event enclose nothing" {
+  text = "\"a\nnote\",purchase,1970-01-01,{header},,,1970-01-01,ann,install,,"
+  expect parse(text) == [on(0, :install)]
+}
+
+test "a heading's stray quote is refused if it closes in an earlier column" {
+  text = "id,time,user,event,campaign,amount,\"\n\",1970-01-01,ann,install,,,\n"
+  expect parse(text) fails BadRow { line: 1, mistake: :enclosed_event }
+  expect parse(text + "2,1970-01-01,bob,install,,,") fails csv.ParseError {
+    line: 3,
+    kind: :wrong_cell_count,
+  }
+}
+
 test "a header is needed, and rows aren't" {
   expect parse(header).is_empty()
   expect parse("") fails MissingColumn { name: "time" }

@@ -73,8 +73,7 @@ seconds and about 2 GB.
 
 **Below the headings, no cell may have a line break in it,** in any column, even outside the report's
 period. Two stray quotes, such as ditto marks, would otherwise hide the rows between them. The message
-gives the line where the row starts. A quoted cell may have commas and doubled quotes. A heading may
-have a line break, unless what follows it looks like an event's row.
+gives the line where the row starts. A quoted cell may have commas and doubled quotes.
 
 **All amounts are in one currency,** in the policy and the events, and nothing is converted. If the file
 has a `currency` column, two purchases with different values in it are a mistake, even outside the
@@ -92,8 +91,11 @@ follows it. Reports show that time. A written time of day never moves, even midn
   install. It's still at that day's start, so it comes before that day's timed ads, and they can't win
   that install or return.
 
-**Remove repeated purchases by hand,** as when exports overlap, since equal purchases all count. A
-user's installs at one instant count as one install, and their sessions at one instant as one session,
+**A late row can change a month that's been billed,** since an event belongs to the month of its own
+time.
+
+**Remove repeated purchases by hand,** as when exports overlap. Equal purchases all count, and each is
+a use of the app. A user's installs at one instant count as one install, and their sessions at one instant as one session,
 however the time is written. So their sessions with the same date and no time count as one. An install
 and a session at one instant are two uses, and each repeated ad gets its own verdict.
 
@@ -109,7 +111,10 @@ install turns them active. An app that logs one will have almost no fees for new
 - Credit is decided when a user becomes new or is won back, and stays until they're next won back.
   A purchase goes to whoever has the credit, or has just won it by that purchase.
 - An ad is eligible if it came before the first install or during this dormant spell, and its window
-  hasn't closed. With no eligible ad, no campaign has the credit.
+  hasn't closed. So a view just after the lapse beats a click just before it. With no eligible ad, no
+  campaign has the credit, not even the one that had it before.
+- Someone whose first use isn't an install already had the app. They start as active, with no
+  campaign, and a later install is a reinstall.
 - Among eligible ads, a click beats a view. Then the higher priority wins, then the later ad, and
   then the campaign whose name sorts first.
 

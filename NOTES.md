@@ -36,7 +36,8 @@
   needs an offset.
 - A dated session or purchase takes the time of that day's first install even if the install is after
   `--at`, or the user had the app before it.
-- Amounts have at most two decimal places. There are no refunds, so a negative amount is refused.
+- Amounts have at most two decimal places, apart from zeros, so `1.000` is 1.00 and not a thousand.
+  There are no refunds, so a negative amount is refused.
 - A policy's term can't be null, its amounts can't have spaces around them, and a percent is written
   without a point, so 10.0 is refused. A field that the program doesn't know is refused too.
 
@@ -55,8 +56,9 @@
 - A file with no rows needs `--at`.
 
 ### Names
-- User ids and campaign names are compared exactly, after spaces around a cell are dropped,
-  including no-break and zero-width ones. Network names are compared and sorted as they're written.
+- Names are compared and sorted exactly. `NULL` is a user, and a change of case, a direction mark on
+  an id or a space after a network makes another name. Only the spaces around a cell of the events
+  file are dropped, including no-break and zero-width ones.
 - The command refuses a campaign named `(none)` or `(all)`. `statement` also refuses a network named
   `(none)`, even one that would have no row.
 
@@ -68,5 +70,6 @@
 - A lapse or a waived fee in the period is listed, even if its user has no event in the period.
 - Only `charges` and `statement` refuse a total owed that doesn't fit.
 - A table never cuts an id, so every row is as wide as the widest.
-- CSV has no padding, byte-order mark or `(all)` row, and ids such as 007 are written as they are. It
-  puts a `'` before a cell that could run as a formula.
+- CSV has no padding, byte-order mark or `(all)` row, and ids such as 007 are written as they are.
+- CSV puts a `'` before anything that a spreadsheet could run as a formula. That can be at the start
+  of a cell or inside a name, as in `iOS;'-brand`.

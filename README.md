@@ -56,7 +56,7 @@ wrong command line, such as a `--from` after the report's time, or a file that c
 
 **The policy** ([example](example/policy.json)) has the `inactivity` period and the `campaigns`. Each
 has a `network`, a `click_window`, a `view_window` and, if it isn't 0, a `priority`. Lengths are
-written as `30d`, `12h`, `90m` or `45s`, and a window of `0s` turns that kind of ad off. A campaign
+written as `30d`, `12h`, `90m` or `45s`, where `m` is minutes. A window of `0s` turns that kind of ad off. A campaign
 may also have these terms, where an amount is a string such as `"2.50"`:
 
 | Term | Is | If absent |
@@ -94,8 +94,12 @@ follows it. Reports show that time. A written time of day never moves, even midn
 **A late row can change a month that's been billed,** since an event belongs to the month of its own
 time.
 
+**A time far past the other events waives pending fees,** whether it's mistyped or given in `--at`,
+since everyone has turned dormant by then.
+
 **Remove repeated purchases by hand,** as when exports overlap. Equal purchases all count, and each is
-a use of the app. A user's installs at one instant count as one install, and their sessions at one instant as one session,
+a use of the app. So a repeated purchase can make a win-back fee due, as well as doubling a share. A
+user's installs at one instant count as one install, and their sessions at one instant as one session,
 however the time is written. So their sessions with the same date and no time count as one. An install
 and a session at one instant are two uses, and each repeated ad gets its own verdict.
 
@@ -151,6 +155,8 @@ both ends.
 - `claims`, `turns`, `purchases` and `charges` list the rows whose time is in the period.
 - `totals` and `statement` count what happened in it. A rejected ad counts at the ad's time, and a
   network's claim at the time of the install or return.
+- An ad that's pending at a period's end and rejected later is in neither period's rejected ads. An
+  earlier `--from` shows its reason.
 - People with no event in the period are left out of `users` and of "users held".
 
 **Keep the earlier events in the file.** They still decide who's new and who has the credit, and

@@ -2,24 +2,15 @@
 import csv
 import time
 import server/scenarios { CommandResult, run_command, start_command, write_file }
+import ./command/harness {
+  example_events, example_policy, expect_report, header, table_cells, with_files,
+}
+import ./command/policies { campaign, feed_policy, policy_of }
 import ./model { Era, Row, Rules, Tick }
 import ./model_reports { ReportName, expected_rows }
 
-const example_policy: Str = embed "../example/policy.json"
-const example_events: Str = embed "../example/events.csv"
-const header = "time,user,event,campaign,amount\n"
-
-fn with_example(scene: fn()) {
-  scenarios.run(
-    main,
-    autostart: false,
-    files: [("policy", example_policy), ("events", example_events)],
-    scene,
-  )
-}
-
 fn expect_output(arguments: Str, lines: Str) {
-  with_example(() => {
+  with_files(example_policy, example_events, () => {
     expect run_command(arguments) == CommandResult { stdout: "{lines}\n" }
   })
 }
@@ -141,28 +132,9 @@ test "totals in CSV have no total row" with scenarios {
   )
 }
 
-// Runs a report on files of the test's own.
-fn expect_report(command: Str, terms: Str, rows: Str, lines: Str) {
-  with_example(() => {
-    write_file("policy", terms)
-    write_file("events", header + rows)
-    expect run_command("{command} policy events") == CommandResult { stdout: "{lines}\n" }
-  })
-}
-
-// Each campaign is a name, a network and any more fields, which are written with ' for ".
-fn policy_of(inactivity: Str, campaigns: [(Str, Str, Str)]) -> Text {
-  entries = campaigns.map(((name, network, more)) => {
-    fields = "'network': '{network}', 'click_window': '7d', 'view_window': '1d', {more}"
-    "'{name}': \{{fields.trim_suffix(", ")}}"
-  })
-
-  "\{'inactivity': '{inactivity}', 'campaigns': \{{entries.join(", ")}}}".replace("'", "\"")
-}
-
 const fee_policy = policy_of("10d", [
-  ("a", "Findr", "'new_fee': '2', 'win_back_fee': '0.5'"),
-  ("b", "Reelio", "'new_fee': '9.00', 'win_back_fee': '9.00'"),
+  campaign("a", "Findr", "'new_fee': '2', 'win_back_fee': '0.5'"),
+  campaign("b", "Reelio", "'new_fee': '9.00', 'win_back_fee': '9.00'"),
 ])
 
 const fee_events = """
@@ -195,7 +167,7 @@ test "charges lists waived, due and pending fees" with scenarios {
 test "charges lists rounded shares, inside their windows" with scenarios {
   expect_report(
     "charges --csv",
-    policy_of("10d", [("a", "Findr", "'revenue_share': 10, 'share_window': '5d'")]),
+    policy_of("10d", [campaign("a", "Findr", "'revenue_share': 10, 'share_window': '5d'")]),
     """
       2026-03-01,ann,click,a,
       2026-03-03,ann,install,,
@@ -222,8 +194,8 @@ test "charges use up each campaign's cap in order" with scenarios {
   expect_report(
     "charges --csv",
     policy_of("30d", [
-      ("a", "Findr", "'new_fee': '2.00', 'revenue_share': 50, 'monthly_cap': '5.00'"),
-      ("b", "Findr", "'new_fee': '2.00', 'monthly_cap': '2.00'"),
+      campaign("a", "Findr", "'new_fee': '2.00', 'revenue_share': 50, 'monthly_cap': '5.00'"),
+      campaign("b", "Findr", "'new_fee': '2.00', 'monthly_cap': '2.00'"),
     ]),
     """
       2026-03-01,cho,click,a,
@@ -255,10 +227,9 @@ test "charges use up each campaign's cap in order" with scenarios {
 }
 
 test "a total owed that doesn't fit stops only the reports that show it" with scenarios {
-  with_example(() => {
-    fees = "'new_fee': '92233720368547758.07', 'win_back_fee': '0.01'"
-    write_file("policy", policy_of("10d", [("a", "Findr", fees), ("b", "Reelio", "")]))
-    write_file("events", header + fee_events)
+  fees = "'new_fee': '92233720368547758.07', 'win_back_fee': '0.01'"
+  terms = policy_of("10d", [campaign("a", "Findr", fees), campaign("b", "Reelio")])
+  with_files(terms, header + fee_events, () => {
     expect run_command("totals policy events").exit_code == 0
     expect run_command("{each("charges", "statement")} policy events") == CommandResult {
       exit_code: 1,
@@ -268,10 +239,10 @@ test "a total owed that doesn't fit stops only the reports that show it" with sc
 }
 
 const rival_policy = policy_of("30d", [
-  ("search", "Findr", "'new_fee': '3.00'"),
-  ("feed", "Chatter", "'new_fee': '2.50', 'revenue_share': 10"),
-  ("stories", "Chatter", ""),
-  (
+  campaign("search", "Findr", "'new_fee': '3.00'"),
+  campaign("feed", "Chatter", "'new_fee': '2.50', 'revenue_share': 10"),
+  campaign("stories", "Chatter"),
+  campaign(
     "back",
     "Reelio",
     "'win_back_fee': '1.00', 'revenue_share': 20, 'share_window': '7d', 'monthly_cap': '4.00'",
@@ -356,8 +327,7 @@ test "an empty statement still has its row of sums" with scenarios {
 }
 
 test "only the statement refuses a network named (none)" with scenarios {
-  with_example(() => {
-    write_file("policy", example_policy.replace("Findr", "(none)"))
+  with_files(example_policy.replace("Findr", "(none)"), example_events, () => {
     expect run_command("{each("totals", "charges")} policy events").exit_code == 0
     expect run_command("statement policy events")
       == CommandResult { exit_code: 1, stderr: "credit: policy: a network can't be named (none)\n" }
@@ -367,9 +337,8 @@ test "only the statement refuses a network named (none)" with scenarios {
 }
 
 test "a bad term exits with 1, and is named" with scenarios {
-  with_example(() => {
-    write_file("policy", policy_of("30d", [("a", "Findr", "'revenue_share': 101")]))
-    write_file("events", header + "2026-03-01,ann,install,,\n")
+  terms = policy_of("30d", [campaign("a", "Findr", "'revenue_share': 101")])
+  with_files(terms, header + "2026-03-01,ann,install,,\n", () => {
     expect run_command("statement policy events") == CommandResult {
       exit_code: 1,
       stderr: "credit: policy: \"campaigns.*.revenue_share\": must be 0 to 100\n",
@@ -378,10 +347,10 @@ test "a bad term exits with 1, and is named" with scenarios {
 }
 
 const period_policy = policy_of("10d", [
-  ("search", "Findr", "'new_fee': '2.00', 'revenue_share': 10"),
-  ("feed", "Chatter", "'new_fee': '3.00', 'win_back_fee': '1.50'"),
-  ("video", "Reelio", "'new_fee': '1.00'"),
-]).replace(`"Reelio", "click_window": "7d"`, `"Reelio", "click_window": "3d"`)
+  campaign("search", "Findr", "'new_fee': '2.00', 'revenue_share': 10"),
+  campaign("feed", "Chatter", "'new_fee': '3.00', 'win_back_fee': '1.50'"),
+  campaign("video", "Reelio", "'new_fee': '1.00'", click_window: "3d"),
+])
 
 const period_events = """
   2026-03-01,ann,click,video,
@@ -505,9 +474,7 @@ test "a period can be a single instant, or a single day" with scenarios {
 }
 
 test "a --from that's too late, or isn't a time, exits with 2" with scenarios {
-  with_example(() => {
-    write_file("policy", period_policy)
-    write_file("events", header + period_events)
+  with_files(period_policy, header + period_events, () => {
     command = "{each(ReportName.all).name} policy events"
     expect run_command("{command} --from 2026-04-23") == CommandResult {
       exit_code: 2,
@@ -526,10 +493,6 @@ test "a --from that's too late, or isn't a time, exits with 2" with scenarios {
     }
   })
 }
-
-const feed_policy = policy_of("30d", [
-  ("feed", "Chatter", "'new_fee': '2.50', 'win_back_fee': '1.00', 'revenue_share': 10"),
-])
 
 test "a date in --at takes in its whole day" with scenarios {
   expect_report(
@@ -657,11 +620,6 @@ test "it takes another instant or another kind of use to turn a new user active"
   )
 }
 
-// Columns are at least two spaces apart. An empty cell can't be seen, so it's left out.
-fn table_cells(line: Str) -> List<Text> {
-  line.split_text("  ").map(cell => Text(cell.trim())).filter(cell => not cell.is_empty())
-}
-
 // A policy file can't give a length of less than a second.
 fn in_seconds(rules: Rules) -> Rules {
   if rules.scale is :microsecond { Rules { ..rules, scale: :second } } else { rules }
@@ -681,9 +639,7 @@ fn expect_agreement(rules: Rules, written: [Row], seed: u32, early: Tick, has_st
   }
 
   models = model.models_of(rules, rows, now)
-  with_example(() => {
-    write_file("policy", model_reports.policy_file(rules))
-    write_file("events", model_reports.events_file(written))
+  with_files(model_reports.policy_file(rules), model_reports.events_file(written), () => {
     for report in ReportName.all {
       sheet = run_command("{report.name} {options} --csv")
       expect sheet.exit_code == 0
@@ -735,9 +691,7 @@ test "a --from that's no later than the first event changes no row" (
   rows = model.ragged_rows(rules, seed)
   first = rows.map(row => row.at).min() else panic("there's always a row")
   start = model_reports.time_text(model.moment(first - lead * rules.scale.micros))
-  with_example(() => {
-    write_file("policy", model_reports.policy_file(rules))
-    write_file("events", model_reports.events_file(rows))
+  with_files(model_reports.policy_file(rules), model_reports.events_file(rows), () => {
     for report in ReportName.all {
       command = "{report.name} policy events"
       expect run_command("{command} --from {start}").stdout.lines()[1..]
@@ -763,8 +717,7 @@ test "periods that are given as dates count each purchase once, in the one that 
   rows = purchases.map(((day, hour, amount)) => "{dates[day]}{hour.clock},ann,purchase,,{amount}\n")
   var starts = [0, Int(cuts[0]), Int(cuts[1]), 16].sorted()
   starts.dedup()
-  with_example(() => {
-    write_file("events", header + rows.join(""))
+  with_files(example_policy, header + rows.join(""), () => {
     for i in 1..starts.size {
       (first, last) = (starts[i - 1], starts[i] - 1)
       options = "policy events --from {dates[first]} --at {dates[last]} --csv"
@@ -779,17 +732,14 @@ test "periods that are given as dates count each purchase once, in the one that 
 }
 
 test "a window and a period can outlast the calendar" with scenarios {
-  with_example(() => {
-    write_file("policy", example_policy.replace("30d", "13000000d").replace("7d", "13000000d"))
-    write_file(
-      "events",
-      header + """
-        0000-01-01,ann,click,spring-feed,
-        9999-12-31T23:59:59.999999Z,ann,install,,
-        0000-01-01,bob,install,,
-        9999-12-31,cho,click,spring-feed,
-        """,
-    )
+  terms = example_policy.replace("30d", "13000000d").replace("7d", "13000000d")
+  rows = """
+    0000-01-01,ann,click,spring-feed,
+    9999-12-31T23:59:59.999999Z,ann,install,,
+    0000-01-01,bob,install,,
+    9999-12-31,cho,click,spring-feed,
+    """
+  with_files(terms, header + rows, () => {
     expect run_command("users policy events").stdout
         .lines()[3..]
         .map(line => table_cells(line).join("|"))
@@ -802,16 +752,15 @@ test "a window and a period can outlast the calendar" with scenarios {
 }
 
 test "a no-break space after an id doesn't make a reinstall new" with scenarios {
-  with_example(() => {
-    write_file("events", header + "2026-03-01,ann,install,,\n2026-03-02,ann\u{a0},install,,\n")
+  rows = "2026-03-01,ann,install,,\n2026-03-02,ann\u{a0},install,,\n"
+  with_files(example_policy, header + rows, () => {
     expect csv.rows(run_command("turns policy events --csv").stdout, ',')[1..].map(row => row[2])
       == ["new", "active"]
   })
 }
 
 test "bad input exits with 1, and prints no report" with scenarios {
-  with_example(() => {
-    write_file("events", header + "2026-03-01,ann,click,radio,\n")
+  with_files(example_policy, header + "2026-03-01,ann,click,radio,\n", () => {
     expect_refusal(1, `events: the policy has no campaign named "radio"`)
     write_file("events", header + "2026-03-01,ann,purchase,,\n")
     expect_refusal(1, "events: line 2: a purchase needs an amount")
@@ -828,15 +777,12 @@ test "bad input exits with 1, and prints no report" with scenarios {
 }
 
 test "purchases in two currencies are refused, even outside the period" with scenarios {
-  with_example(() => {
-    write_file(
-      "events",
-      """
-        time,user,event,campaign,amount,currency
-        2026-03-01,ann,purchase,,1.00,USD
-        2026-03-02,bob,purchase,,1500,JPY
-        """,
-    )
+  file = """
+    time,user,event,campaign,amount,currency
+    2026-03-01,ann,purchase,,1.00,USD
+    2026-03-02,bob,purchase,,1500,JPY
+    """
+  with_files(example_policy, file, () => {
     period = each("", " --at 2026-03-01", " --from 2026-04-01 --at 2026-04-30")
     expect run_command("{each(ReportName.all).name} policy events{period}") == CommandResult {
       exit_code: 1,
@@ -847,19 +793,15 @@ test "purchases in two currencies are refused, even outside the period" with sce
 
 test "a currency's case and spaces don't matter, nor do empty cells or other events"
     with scenarios {
-  with_example(() => {
-    write_file("policy", feed_policy)
-    write_file(
-      "events",
-      """
-        time,user,event,campaign,amount,Currency
-        2026-03-01,ann,click,feed,,EUR
-        2026-03-02,ann,install,,,
-        2026-03-03,ann,purchase,,1.00,USD
-        2026-03-04,ann,purchase,,2.00, usd
-        2026-03-05,bob,purchase,,4.00,
-        """,
-    )
+  file = """
+    time,user,event,campaign,amount,Currency
+    2026-03-01,ann,click,feed,,EUR
+    2026-03-02,ann,install,,,
+    2026-03-03,ann,purchase,,1.00,USD
+    2026-03-04,ann,purchase,,2.00, usd
+    2026-03-05,bob,purchase,,4.00,
+    """
+  with_files(feed_policy, file, () => {
     lines = """
       As of 2026-03-05T00:00:00Z
 
@@ -873,16 +815,13 @@ test "a currency's case and spaces don't matter, nor do empty cells or other eve
 }
 
 test "ditto marks that enclose a row are refused, even outside the period" with scenarios {
-  with_example(() => {
-    write_file(
-      "events",
-      """
-        time,user,event,campaign,amount,note
-        2026-03-01,ann,purchase,,10.00,gift
-        2026-03-02,ann,purchase,,10.00,"
-        2026-03-03,ann,purchase,,10.00,"
-        """,
-    )
+  file = """
+    time,user,event,campaign,amount,note
+    2026-03-01,ann,purchase,,10.00,gift
+    2026-03-02,ann,purchase,,10.00,"
+    2026-03-03,ann,purchase,,10.00,"
+    """
+  with_files(example_policy, file, () => {
     period = each("", " --at 2026-03-01", " --from 2026-04-01 --at 2026-04-30")
     expect run_command("{each(ReportName.all).name} policy events{period}") == CommandResult {
       exit_code: 1,
@@ -892,7 +831,7 @@ test "ditto marks that enclose a row are refused, even outside the period" with 
 }
 
 test "a wrong command line or a missing file exits with 2" with scenarios {
-  with_example(() => {
+  with_files(example_policy, example_events, () => {
     expect run_command("totals policy x")
       == CommandResult { exit_code: 2, stderr: "credit: \"x\": no such file or folder\n" }
     expect run_command("totals policy events --at noon").exit_code == 2
@@ -902,7 +841,7 @@ test "a wrong command line or a missing file exits with 2" with scenarios {
 }
 
 test "a reader that goes away ends the tool with 141" with scenarios {
-  with_example(() => {
+  with_files(example_policy, example_events, () => {
     process = start_command("totals policy events")
     process.close_output()
     expect process.wait_for_exit(1m) == 141

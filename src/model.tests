@@ -1,12 +1,9 @@
-// Compares the library with a slow model that's written from the rules in README.md. The model
-// keeps no state: it answers each question by searching all of a user's events.
-import random
+// A slow model of stages, credit and totals, written from the rules in README.md. It keeps no
+// state: it answers each question by searching all of a user's events.
 import ./contest { Verdict }
-import ./credit { Report }
-import ./events { Action, Event, Money, Price }
+import ./events { Money }
 import ./journey { Stage, Turn }
-import ./periods { Period }
-import ./policy { Amount, Campaign, Percent, Policy, Span }
+import ./policy { Percent }
 import ./totals { Total }
 
 // The ranges are small, so that ties and the ends of windows come up often.
@@ -62,36 +59,20 @@ pub data Row {
   spelling: Spelling = :utc,
 }
 
-data RowOnTick { tick: Tick, person: Person, kind: Kind, campaign: Name, cents: u8 }
-
 pub fn moment(micros: Int) -> Moment { Moment.epoch() + 1us * micros }
 
 // `from` is the start of the report's period, if it has one.
 pub fn is_counted(at: Int, from: Int?) -> Bool { not (from is some(start) and at < start) }
 
-pub fn period_from(from: Int?) -> Period {
-  if from is some(start) { :since(moment(start)) } else { :all_time }
-}
-
 pub fn Rules.time_of(self, tick: Int) -> Int { @era.micros + tick * @scale.micros }
 
 pub fn Rules.network(self, campaign: Name) -> Text { "net-{@terms[Int(campaign)].network.name}" }
 
-fn Rules.period(self) -> Int { @inactivity * @scale.micros }
+pub fn Rules.period(self) -> Int { @inactivity * @scale.micros }
 
 pub fn Rules.window(self, ad: Row) -> Int {
   terms = @terms[Int(ad.campaign)]
   @scale.micros * if ad.kind is :click { terms.click_ticks } else { terms.view_ticks }
-}
-
-fn Rules.place(self, rows: [RowOnTick]) -> List<Row> {
-  rows.map(row => Row {
-    at: @time_of(row.tick),
-    person: row.person,
-    kind: row.kind,
-    campaign: row.campaign,
-    cents: row.cents,
-  })
 }
 
 pub fn Row.is_ad(self) -> Bool { @kind is :view | :click }
@@ -220,7 +201,7 @@ pub fn Model.rows_from(self, from: Int?) -> List<Row> {
 // The rows are in time order, so these are the last of the ads.
 pub fn Model.ad_count(self, from: Int?) -> Size { @rows_from(from).count(row => row.is_ad()) }
 
-fn Model.purchases(self, from: Int? = none) -> List<(Int, Text?)> {
+pub fn Model.purchases(self, from: Int? = none) -> List<(Int, Text?)> {
   @rows_from(from)
     .filter(row => row.kind is :purchase)
     .map(row => (Int(row.cents), @credit_at(row.at)))
@@ -238,7 +219,7 @@ pub fn Model.with_install_now(self) -> Model {
   Model { ..self, rows: @rows + [Row { ..@rows[0], at: @now, kind: :install }] }
 }
 
-fn Model.reinstalls(self) -> Int {
+pub fn Model.reinstalls(self) -> Int {
   instants = Set.of(@rows.filter(row => row.kind is :install).map(row => row.at))
   instants.size - @turns().count(turn => turn.stage is :new)
 }
@@ -264,48 +245,6 @@ pub fn expected_total(models: [Model], credit: Text?, from: Int? = none) -> Tota
   }
 }
 
-fn Rules.span(self, ticks: Int) -> Span { Span { length: 1us * (ticks * @scale.micros) } }
-
-fn amount_of(cents: u8) -> Amount { Amount { price: Money.units(cents) } }
-
-pub fn Rules.policy(self) -> Policy {
-  campaigns = Map.of(Name.all, name => {
-    terms = @terms[Int(name)]
-    (
-      Text(name.name),
-      Campaign {
-        network: @network(name),
-        click_window: @span(terms.click_ticks),
-        view_window: @span(terms.view_ticks),
-        priority: terms.priority,
-        new_fee: amount_of(terms.new_fee),
-        win_back_fee: amount_of(terms.win_back_fee),
-        revenue_share: terms.percent,
-        share_window: terms.share_ticks.map(ticks => @span(ticks)),
-        monthly_cap: terms.cap.map(amount_of),
-      },
-    )
-  })
-
-  Policy { inactivity: @span(@inactivity), campaigns }
-}
-
-pub fn replay_rows(rules: Rules, rows: [Row], now: Int, from: Int? = none) -> Report {
-  log = rows.map(row => {
-    action: Action = match row.kind {
-      :view => :view(row.campaign.name)
-      :click => :click(row.campaign.name)
-      :install => :install
-      :session => :session
-      :purchase => :purchase(Money.units(row.cents))
-    }
-
-    Event { at: moment(row.at), user: row.person.name, action }
-  })
-
-  credit.replay_for(rules.policy(), log, period_from(from), moment(now))
-}
-
 // Has a model for each person with an event by `now`.
 pub fn models_of(rules: Rules, rows: [Row], now: Int) -> List<Model> {
   past = rows.filter(row => row.at <= now).sorted_by(row => row.at)
@@ -315,112 +254,3 @@ pub fn models_of(rules: Rules, rows: [Row], now: Int) -> List<Model> {
 }
 
 pub fn Model.id(self) -> Text { @rows[0].person.name }
-
-fn expect_agreement(rules: Rules, rows: [Row], now: Int) {
-  report = replay_rows(rules, rows, now)
-  models = models_of(rules, rows, now)
-  expect report.users.map(user => user.id) == models.map(model => model.id())
-  for i, model in models {
-    actual = report.users[i].journey
-    expect actual.turns == model.turns()
-    expect actual.rulings().map(ruling => (ruling.ad.campaign, ruling.verdict)) == model.verdicts()
-    expect actual.purchases.map(purchase => (purchase.amount.units, purchase.credit))
-      == model.purchases()
-    expect actual.dormant_from() == model.dormant_from().map(moment)
-    expect actual.reinstalls == model.reinstalls()
-    expect actual.front_runner().map(ad => (ad.campaign, ad.kind.name, ad.at, ad.window_end()))
-      == model.front_runner().map(
-        ad => (
-          Text(ad.campaign.name),
-          ad.kind.name,
-          moment(ad.at),
-          moment(ad.at + rules.window(ad)),
-        )
-      )
-  }
-
-  for name in Name.all {
-    expect report.totals.of(name.name) == expected_total(models, name.name)
-  }
-
-  expect report.totals.of(none) == expected_total(models, none)
-  expect report.totals.overall.revenue.units
-    == rows.filter(row => row.kind is :purchase and row.at <= now).sum(row => Int(row.cents))
-}
-
-test "the library agrees with the model" (rules: Rules, rows: List<RowOnTick>, now: Tick) {
-  expect_agreement(rules, rules.place(rows), rules.time_of(now))
-}
-
-// Generated ticks lean toward the ends of their range, which leaves few lapses and close contests.
-fn even_rows(rules: Rules, count: Size, edit rng: random.Rng) -> List<Row> {
-  List.filled_by(count, _ => Row {
-    at: rules.time_of(rng.below(16)),
-    person: Person.all[rng.below(2)],
-    kind: Kind.all[rng.below(if rng.below(2) == 0 { 2 } else { 5 })],
-    campaign: Name.all[rng.below(3)],
-    cents: u8(rng.below(256)),
-  })
-}
-
-test "it agrees on evenly spread events that are mostly ads" (rules: Rules, seed: u32) {
-  var rng = random.new(seed)
-  expect_agreement(rules, even_rows(rules, 40, edit rng), rules.time_of(15))
-}
-
-// Each is on a tick, a microsecond to one side of it, or anywhere before the next.
-pub fn ragged_rows(rules: Rules, seed: u32) -> List<Row> {
-  var rng = random.new(seed)
-  count = 1 + rng.below(30)
-  even_rows(rules, count, edit rng).map(row => {
-    shifts = [0, -1, 1, rng.below(rules.scale.micros)]
-    Row { ..row, at: row.at + shifts[rng.below(4)] }
-  })
-}
-
-pub fn respelled(rows: [Row], seed: u32) -> List<Row> {
-  var rng = random.new(seed ^ 1)
-  rows.map(row => Row {
-    ..row,
-    spelling: if rng.below(3) == 0 { :date } else { Spelling.all[rng.below(3)] },
-  })
-}
-
-// A start for a period, no later than `now`. It's at an event, or a lapse that could follow it, or
-// a microsecond to one side.
-pub fn some_start(rules: Rules, rows: [Row], now: Int, seed: u32) -> Int {
-  var rng = random.new(~seed)
-  at = rows[rng.below(rows.size)].at + rng.below(2) * rules.period()
-  min(at + rng.below(3) - 1, now)
-}
-
-test "it agrees on events and reports that are between ticks" (rules: Rules, seed: u32, now: Tick) {
-  rows = ragged_rows(rules, seed)
-  for shift in -1..=1 { expect_agreement(rules, rows, rules.time_of(now) + shift) }
-
-  expect_agreement(rules, rows, rules.time_of(16))
-}
-
-test "it agrees on a period's totals" (rules: Rules, seed: u32, tick: Tick) {
-  (rows, now) = (ragged_rows(rules, seed), rules.time_of(20 - tick))
-  from = some_start(rules, rows, now, seed)
-  (all, models) = (replay_rows(rules, rows, now, from).totals, models_of(rules, rows, now))
-  for name in Name.all {
-    expect all.of(name.name) == expected_total(models, name.name, from)
-  }
-
-  expect all.of(none) == expected_total(models, none, from)
-  expect all.overall.revenue.units
-    == rows
-      .filter(row => row.kind is :purchase and from <= row.at <= now)
-      .sum(row => Int(row.cents))
-}
-
-test "shuffling the events changes no credit" (rules: Rules, rows: List<RowOnTick>, seed: u32) {
-  var shuffled = rules.place(rows), rng = random.new(seed)
-  rng.shuffle(edit shuffled)
-  first = replay_rows(rules, rules.place(rows), rules.time_of(15))
-  second = replay_rows(rules, shuffled, rules.time_of(15))
-  expect first.totals == second.totals
-  expect first.users.map(user => user.journey.turns) == second.users.map(user => user.journey.turns)
-}

@@ -1,4 +1,6 @@
-import ./model { Row, Rules, Tick, replay_rows }
+import ./model { Row, Rules, Tick }
+import ./model_generators { ragged_rows }
+import ./model_replay { policy_for, replay_rows }
 import ./samples { day, on, sample_policy }
 
 test "the reasons that the example doesn't show" {
@@ -41,11 +43,10 @@ test "an ad from before the period can still be ahead" {
 
 test "what's said of a pending ad comes true" (rules: Rules, seed: u32, tick: Tick) {
   now = rules.time_of(tick)
-  rows = model.ragged_rows(rules, seed)
-    .filter(row => row.at <= now)
-    .map(row => Row { ..row, person: :ann })
+  rows =
+    ragged_rows(rules, seed).filter(row => row.at <= now).map(row => Row { ..row, person: :ann })
   for i, cells in claims_sheet(
-    rules.policy(),
+    policy_for(rules),
     replay_rows(rules, rows, now).users,
     :all_time,
   ).rows {

@@ -1,7 +1,9 @@
 import random
 import time
-import ./model { Row, Rules, moment, ragged_rows, replay_rows }
+import ./model { Row, Rules, moment }
 import ./model_charges { MonthRow }
+import ./model_generators { ragged_rows, some_start }
+import ./model_replay { period_from, policy_for, replay_rows }
 import ./samples { day, on, sample_policy }
 
 // Sixteen ticks then take in three or four months, or the microseconds around one month's end.
@@ -10,11 +12,11 @@ fn across_months(drawn: Rules) -> List<Rules> {
 }
 
 fn statement_at(rules: Rules, rows: [Row], now: Int, from: Int? = none) -> Statement {
-  draw_up(rules.policy(), replay_rows(rules, rows, now).users, model.period_from(from))
+  draw_up(policy_for(rules), replay_rows(rules, rows, now).users, period_from(from))
 }
 
 fn charges_at(rules: Rules, rows: [Row], now: Int, from: Int? = none) -> List<Charge> {
-  charges.list_for(rules.policy(), replay_rows(rules, rows, now).users, model.period_from(from))
+  charges.list_for(policy_for(rules), replay_rows(rules, rows, now).users, period_from(from))
 }
 
 // Has more purchases than the model's rows usually do, so that shares tie and caps fill.
@@ -25,7 +27,7 @@ fn spending_rows(rules: Rules, seed: u32) -> List<Row> {
     .map(row => Row { ..row, kind: :purchase, cents: 255 - row.cents })
 }
 
-fn expect_agreement(rules: Rules, rows: [Row], now: Int, from: Int?) {
+fn expect_bills_match_model(rules: Rules, rows: [Row], now: Int, from: Int?) {
   models = model.models_of(rules, rows, now)
   expect charges_at(rules, rows, now, from).map(
     each => (
@@ -47,8 +49,8 @@ fn expect_agreement(rules: Rules, rows: [Row], now: Int, from: Int?) {
 test "the charges and the statement agree with the model" (drawn: Rules, seed: u32) {
   for rules in across_months(drawn) {
     (rows, now) = (spending_rows(rules, seed), rules.time_of(15))
-    expect_agreement(rules, rows, now, none)
-    expect_agreement(rules, rows, now, model.some_start(rules, rows, now, seed))
+    expect_bills_match_model(rules, rows, now, none)
+    expect_bills_match_model(rules, rows, now, some_start(rules, rows, now, seed))
   }
 }
 

@@ -2,6 +2,7 @@
 import csv
 import server/scenarios { run_command }
 import ../model { Row, Rules, Tick }
+import ../model_generators { ragged_rows, respelled, some_start }
 import ../model_reports { ReportName, expected_rows }
 import ./harness { table_cells, with_files }
 
@@ -21,7 +22,7 @@ fn expect_reports_match_model(
   last = rows.map(row => row.at).max() else panic("there's always a row")
   now = if early == 0 { last } else { rules.time_of(20 - early) }
   as_of = model_reports.time_text(model.moment(now))
-  from: Int? = if has_start { model.some_start(rules, rows, now, seed) } else { none }
+  from: Int? = if has_start { some_start(rules, rows, now, seed) } else { none }
   var options = if early == 0 { "policy events" } else { "policy events --at {as_of}" }
   var title = "As of {as_of}"
   if from.map(at => model_reports.time_text(model.moment(at))) is some(start) {
@@ -48,13 +49,13 @@ fn expect_reports_match_model(
 test "every report prints what the model says" (drawn: Rules, seed: u32, early: Tick)
     with scenarios {
   rules = in_seconds(drawn)
-  expect_reports_match_model(rules, model.ragged_rows(rules, seed), seed, early, has_start: false)
+  expect_reports_match_model(rules, ragged_rows(rules, seed), seed, early, has_start: false)
 }
 
 test "every report on a period prints what the model says" (drawn: Rules, seed: u32, early: Tick)
     with scenarios {
   rules = in_seconds(drawn)
-  expect_reports_match_model(rules, model.ragged_rows(rules, seed), seed, early, has_start: true)
+  expect_reports_match_model(rules, ragged_rows(rules, seed), seed, early, has_start: true)
 }
 
 test "every report prints what the model says, however the times are written" (
@@ -66,7 +67,7 @@ test "every report prints what the model says, however the times are written" (
   rules = in_seconds(drawn)
   expect_reports_match_model(
     rules,
-    model.respelled(model.ragged_rows(rules, seed), seed),
+    respelled(ragged_rows(rules, seed), seed),
     seed,
     early,
     has_start,
@@ -79,7 +80,7 @@ test "a --from that's no later than the first event changes no row" (
   lead: Tick,
 ) with scenarios {
   rules = in_seconds(drawn)
-  rows = model.ragged_rows(rules, seed)
+  rows = ragged_rows(rules, seed)
   first = rows.map(row => row.at).min() else panic("there's always a row")
   start = model_reports.time_text(model.moment(first - lead * rules.scale.micros))
   with_files(model_reports.policy_file(rules), model_reports.events_file(rows), () => {

@@ -2,14 +2,25 @@ import ./events { Event, Money }
 import ./policy { Amount, Percent, Span }
 import ./samples { day, on, sample_policy }
 
-// The sample policy, in which "search" charges 3.00 for a new user and 1.00 for a win-back.
-fn with_fees() -> Policy {
-  var priced = sample_policy()
-  edit search = priced.campaigns.get("search") else panic("the sample has it")
-  search.new_fee = Amount { price: 3 }
-  search.win_back_fee = Amount { price: 1 }
-  priced
+// The sample policy, in which "search" has these terms and the other campaigns charge nothing.
+fn priced(
+  new_fee: Price = 0,
+  win_back_fee: Price = 0,
+  percent: Percent = 0,
+  window: Duration? = none,
+  cap: Price? = none,
+) -> Policy {
+  var terms = sample_policy()
+  edit search = terms.campaigns.get("search") else panic("the sample has it")
+  search.new_fee = Amount { price: new_fee }
+  search.win_back_fee = Amount { price: win_back_fee }
+  search.revenue_share = percent
+  search.share_window = window.map(length => Span { length })
+  search.monthly_cap = cap.map(price => Amount { price })
+  terms
 }
+
+const fee_policy = priced(new_fee: 3, win_back_fee: 1)
 
 // Each charge as of a day, as "day user item price owed status".
 fn summary(terms: Policy, log: [Event], now: Int, period: Period = :all_time) -> List<Text> {
@@ -23,21 +34,23 @@ fn install_on(n: Int, user: Str = "ann") -> List<Event> {
   [on(n, :click("search"), user), on(n, :install, user)]
 }
 
+fn active_on(n: Int, user: Str) -> List<Event> { install_on(n, user) + [on(n, :session, user)] }
+
 test "a fee is pending until the user turns active, and then due" {
   log = install_on(1) + [on(5, :session)]
-  expect summary(with_fees(), log, 4) == ["1 ann new_user 3.00 0.00 pending"]
-  expect summary(with_fees(), log, each(5, 99)) == ["5 ann new_user 3.00 3.00 due"]
+  expect summary(fee_policy, log, 4) == ["1 ann new_user 3.00 0.00 pending"]
+  expect summary(fee_policy, log, each(5, 99)) == ["5 ann new_user 3.00 3.00 due"]
 }
 
 test "a fee is waived for good when the user turns dormant" {
   log = install_on(1) + [on(40, :session), on(41, :session)]
-  expect summary(with_fees(), log, 30) == ["1 ann new_user 3.00 0.00 pending"]
-  expect summary(with_fees(), log, each(31, 41)) == ["31 ann new_user 3.00 0.00 waived"]
+  expect summary(fee_policy, log, 30) == ["1 ann new_user 3.00 0.00 pending"]
+  expect summary(fee_policy, log, each(31, 41)) == ["31 ann new_user 3.00 0.00 waived"]
 }
 
 test "fees go by time, then user, then age" {
   log = install_on(31, "bob") + install_on(1, "bob") + install_on(31) + install_on(2, "cho")
-  expect summary(with_fees(), log, 31) == [
+  expect summary(fee_policy, log, 31) == [
     "2 cho new_user 3.00 0.00 pending",
     "31 ann new_user 3.00 0.00 pending",
     "31 bob new_user 3.00 0.00 waived",
@@ -47,49 +60,31 @@ test "fees go by time, then user, then age" {
 
 test "a fee of zero isn't listed" { expect summary(sample_policy(), install_on(1), 1).is_empty() }
 
-// The sample policy, in which "search" takes a share of purchases.
-fn with_share(percent: Percent, window: Duration? = none) -> Policy {
-  var priced = sample_policy()
-  edit search = priced.campaigns.get("search") else panic("the sample has it")
-  search.revenue_share = percent
-  search.share_window = window.map(length => Span { length })
-  priced
-}
-
 test "a share window closes as an ad's does, and opens again with each win" {
   log = install_on(1) + install_on(50) + [1, 3, 4, 52, 53].map(n => on(n, :purchase(10)))
-  expect summary(with_share(10, 72h), log, 99) == [
+  expect summary(priced(percent: 10, window: 72h), log, 99) == [
     "1 ann purchase 1.00 1.00 due",
     "3 ann purchase 1.00 1.00 due",
     "52 ann purchase 1.00 1.00 due",
   ]
-  expect summary(with_share(10, 0s), log, 99).is_empty()
-  expect summary(with_share(10), log, 99).size == 5
+  expect summary(priced(percent: 10, window: 0s), log, 99).is_empty()
+  expect summary(priced(percent: 10), log, 99).size == 5
 }
 
 test "an endless share stops when the campaign loses the credit" {
   rival: List<Event> = each([], [on(50, :click("video"))])
-  expect summary(with_share(10), install_on(1) + rival + [on(50, :purchase(10))], 50).is_empty()
+  expect summary(priced(percent: 10), install_on(1) + rival + [on(50, :purchase(10))], 50)
+    .is_empty()
 }
 
 test "a share is rounded to the nearest cent, halves up" (amount: Price, percent: Percent) {
-  terms = with_share(percent)
+  terms = priced(percent: percent)
   for paid in [amount, Money.units(Int.max_value() - amount.units)] {
     report = credit.replay(terms, install_on(1) + [on(1, :purchase(paid))], day(1))
     cents = list(terms, report.users).sum(charge => charge.price.units)
     expect -50 < i128(cents) * 100 - i128(paid.units) * percent <= 50
   }
 }
-
-fn with_cap(fee_price: Price, cap: Price?) -> Policy {
-  var priced = sample_policy()
-  edit search = priced.campaigns.get("search") else panic("the sample has it")
-  search.new_fee = Amount { price: fee_price }
-  search.monthly_cap = cap.map(price => Amount { price })
-  priced
-}
-
-fn active_on(n: Int, user: Str) -> List<Event> { install_on(n, user) + [on(n, :session, user)] }
 
 test "only due charges use up a cap, and each month has its own" {
   log = install_on(0)
@@ -98,7 +93,7 @@ test "only due charges use up a cap, and each month has its own" {
     + active_on(30, "dee")
     + active_on(30, "eve")
     + active_on(31, "fay")
-  expect summary(with_cap(3, 4), log, 31) == [
+  expect summary(priced(new_fee: 3, cap: 4), log, 31) == [
     "20 bob new_user 3.00 0.00 pending",
     "30 ann new_user 3.00 0.00 waived",
     "30 cho new_user 3.00 3.00 due",
@@ -110,36 +105,37 @@ test "only due charges use up a cap, and each month has its own" {
 
 test "a fee uses up the cap of the month when it falls due" {
   log = active_on(29, "ann") + install_on(30, "bob") + [on(31, :session, "bob")]
-  expect summary(with_cap(3, 4), log, 31)
+  expect summary(priced(new_fee: 3, cap: 4), log, 31)
     == ["29 ann new_user 3.00 3.00 due", "31 bob new_user 3.00 3.00 due"]
 }
 
 test "a cap of zero caps every due charge, and no other" {
-  expect summary(with_cap(3, 0), install_on(0) + active_on(0, "bob"), 0)
+  expect summary(priced(new_fee: 3, cap: 0), install_on(0) + active_on(0, "bob"), 0)
     == ["0 ann new_user 3.00 0.00 pending", "0 bob new_user 3.00 0.00 capped"]
 }
 
 test "only what's owed has to fit in 64 bits" {
   most = Money.units(Int.max_value())
   log = active_on(0, "ann") + active_on(0, "bob") + install_on(0, "cho") + active_on(365, "dee")
-  expect summary(with_cap(most, most), log, 364).size == 3
-  expect summary(with_cap(most, most), log, 365) fails OwedTooLarge {}
-  expect summary(with_cap(most, none), log, 0) fails OwedTooLarge {}
+  expect summary(priced(new_fee: most, cap: most), log, 364).size == 3
+  expect summary(priced(new_fee: most, cap: most), log, 365) fails OwedTooLarge {}
+  expect summary(priced(new_fee: most), log, 0) fails OwedTooLarge {}
 }
 
 test "a period that begins in the middle of a month gets no new cap" {
   log = active_on(1, "ann") + active_on(15, "bob")
-  expect summary(with_cap(3, 4), log, 20, :since(day(15))) == ["15 bob new_user 3.00 1.00 capped"]
+  expect summary(priced(new_fee: 3, cap: 4), log, 20, :since(day(15)))
+    == ["15 bob new_user 3.00 1.00 capped"]
 }
 
 test "a fee is in the period when it's settled, wherever its install is" {
   log = install_on(0) + install_on(1, "bob") + [on(10, :session, "bob")] + install_on(9, "cho")
-  expect summary(with_fees(), log, 30, :since(day(10)))
+  expect summary(fee_policy, log, 30, :since(day(10)))
     == ["10 bob new_user 3.00 3.00 due", "30 ann new_user 3.00 0.00 waived"]
 }
 
 test "a total owed that doesn't fit is refused, even if it's before the period" {
-  terms = with_cap(Money.units(Int.max_value()), none)
+  terms = priced(new_fee: Money.units(Int.max_value()))
   log = active_on(0, "ann") + active_on(0, "bob")
   expect summary(terms, log, 99, :since(day(99))) fails OwedTooLarge {}
 }

@@ -46,6 +46,14 @@ test "only the statement refuses a network named (none)" with scenarios {
   })
 }
 
+test "the statement refuses a network named (none) even if it would have no row" with scenarios {
+  terms = policy_of("30d", [campaign("search", "(none)")])
+  with_files(terms, header + "2026-03-01,ann,install,,\n", () => {
+    expect run_command("statement policy events")
+      == CommandResult { exit_code: 1, stderr: "credit: policy: a network can't be named (none)\n" }
+  })
+}
+
 test "a wrong command line or a missing file exits with 2" with scenarios {
   with_files(example_policy, example_events, () => {
     expect run_command("totals policy x")

@@ -1,6 +1,7 @@
 // What the reports on credit print: totals, users, claims, turns and purchases.
 import server/scenarios { CommandResult, run_command }
-import ./harness { example_events, example_policy, header, table_cells, with_files }
+import ./harness { example_events, example_policy, expect_report, header, table_cells, with_files }
+import ./policies { mixed_policy }
 
 // Runs the command on the files in example/.
 fn expect_output(arguments: Str, lines: Str) {
@@ -83,6 +84,45 @@ test "claims" with scenarios {
       bob   2026-03-01T11:00:00Z  click  brand-search  Findr    rejected  its 7d window had closed by 2026-03-10T11:00:00Z
       bob   2026-04-19T08:00:00Z  click  spring-feed   Chatter  pending   can win an install or return before 2026-04-26T08:00:00Z
       cho   2026-04-18T14:00:00Z  view   spring-feed   Chatter  rejected  its 1d window closed with no install or return
+      """,
+  )
+}
+
+test "claims gives the reasons that the example doesn't show" with scenarios {
+  expect_report(
+    "claims",
+    mixed_policy,
+    """
+      2026-03-01,ann,click,video,
+      2026-03-01,ann,click,video,
+      2026-03-02,ann,click,feed,
+      2026-03-02,ann,view,search,
+      2026-03-03,ann,install,,
+      2026-03-04,ann,click,feed,
+      2026-03-01,bob,click,search,
+      2026-03-01,bob,click,feed,
+      2026-03-02,bob,install,,
+      2026-03-01,cy,click,feed,
+      2026-03-02,cy,session,,
+      2026-03-01,dee,view,feed,
+      2026-03-04,dee,click,search,
+      2026-03-05,dee,view,video,
+      """,
+    """
+      As of 2026-03-05T00:00:00Z
+
+      user  time                  ad     campaign  network  verdict   reason
+      ann   2026-03-01T00:00:00Z  click  video     Reelio   won       best claim on the install or return at 2026-03-03T00:00:00Z
+      ann   2026-03-01T00:00:00Z  click  video     Reelio   rejected  repeats the ad that won
+      ann   2026-03-02T00:00:00Z  click  feed      Chatter  rejected  video has a higher priority
+      ann   2026-03-02T00:00:00Z  view   search    Findr    rejected  its 0d window had closed by 2026-03-03T00:00:00Z
+      ann   2026-03-04T00:00:00Z  click  feed      Chatter  rejected  the user was already active
+      bob   2026-03-01T00:00:00Z  click  search    Findr    rejected  tied with feed, whose name sorts first
+      bob   2026-03-01T00:00:00Z  click  feed      Chatter  won       best claim on the install or return at 2026-03-02T00:00:00Z
+      cy    2026-03-01T00:00:00Z  click  feed      Chatter  rejected  the user already had the app
+      dee   2026-03-01T00:00:00Z  view   feed      Chatter  rejected  its 1d window closed with no install or return
+      dee   2026-03-04T00:00:00Z  click  search    Findr    pending   can win an install or return before 2026-03-11T00:00:00Z
+      dee   2026-03-05T00:00:00Z  view   video     Reelio   pending   its window is open until 2026-03-06T00:00:00Z, but an ad from search is ahead
       """,
   )
 }

@@ -3,7 +3,7 @@ import csv
 import server/scenarios { CommandResult, run_command }
 import ../model_reports { ReportName }
 import ./harness { example_policy, expect_report, header, with_files }
-import ./policies { feed_policy }
+import ./policies { feed_policy, mixed_policy }
 
 test "a purchase with only a date follows that day's first install" with scenarios {
   expect_report(
@@ -66,6 +66,30 @@ test "a repeated install or session makes no fee due, and a repeated purchase co
   )
 }
 
+test "a repeated purchase makes a win-back fee due, and doubles the share" with scenarios {
+  expect_report(
+    "charges --csv",
+    mixed_policy,
+    """
+      2026-01-01,ann,install,,
+      2026-03-01,ann,click,feed,
+      2026-03-02,ann,purchase,,5.00
+      2026-03-02,ann,purchase,,5.00
+      2026-01-01,bob,install,,
+      2026-03-01,bob,click,feed,
+      2026-03-02,bob,purchase,,5.00
+      """,
+    """
+      time,user,campaign,network,for,price,owed,status
+      2026-03-02T00:00:00Z,ann,feed,Chatter,won back,1.00,1.00,due
+      2026-03-02T00:00:00Z,ann,feed,Chatter,purchase,0.50,0.50,due
+      2026-03-02T00:00:00Z,ann,feed,Chatter,purchase,0.50,0.50,due
+      2026-03-02T00:00:00Z,bob,feed,Chatter,won back,1.00,0.00,pending
+      2026-03-02T00:00:00Z,bob,feed,Chatter,purchase,0.50,0.50,due
+      """,
+  )
+}
+
 test "it takes another instant or another kind of use to turn a new user active" with scenarios {
   expect_report(
     "turns --csv",
@@ -90,6 +114,28 @@ test "it takes another instant or another kind of use to turn a new user active"
   )
 }
 
+test "columns can be in any order, among others whose headings repeat or break" with scenarios {
+  file = """
+    id,"order
+    note",Amount, User ,ID,currency,Event,Time,Campaign
+    1,,,ann,7,EUR,click,2026-03-01T09:00:00Z,feed
+    2,"a, ""b""\",1.000, ann ,8,USD,purchase,2026-03-02,
+    ,,,,,,,,
+    3,,,ann,9,,install,2026-03-02T11:00:00+01:00,
+    4,,2.5,NULL,9,usd,purchase,2026-03-02,
+    """
+  lines = """
+    As of 2026-03-02T10:00:00Z
+
+    user  time                  amount  credit
+    NULL  2026-03-02T00:00:00Z    2.50  (none)
+    ann   2026-03-02T10:00:00Z    1.00  feed
+    """
+  with_files(mixed_policy, file, () => {
+    expect run_command("purchases policy events") == CommandResult { stdout: "{lines}\n" }
+  })
+}
+
 test "a no-break space after an id doesn't make a reinstall new" with scenarios {
   rows = "2026-03-01,ann,install,,\n2026-03-02,ann\u{a0},install,,\n"
   with_files(example_policy, header + rows, () => {
@@ -109,6 +155,22 @@ test "purchases in two currencies are refused, even outside the period" with sce
     expect run_command("{each(ReportName.all).name} policy events{period}") == CommandResult {
       exit_code: 1,
       stderr: "credit: events: line 3: the currency differs from an earlier purchase's\n",
+    }
+  })
+}
+
+test "a refusal's line counts blank lines, and those inside a heading" with scenarios {
+  file = """
+    id,id,"order
+    note",currency,time,user,event,campaign,amount
+    1,1,,USD,2026-03-01,ann,purchase,,1.00
+
+    2,2,,JPY,2026-03-02,bob,purchase,,1500
+    """
+  with_files(mixed_policy, "{file}\n", () => {
+    expect run_command("totals policy events") == CommandResult {
+      exit_code: 1,
+      stderr: "credit: events: line 5: the currency differs from an earlier purchase's\n",
     }
   })
 }
@@ -148,6 +210,20 @@ test "ditto marks that enclose a row are refused, even outside the period" with 
     expect run_command("{each(ReportName.all).name} policy events{period}") == CommandResult {
       exit_code: 1,
       stderr: "credit: events: line 3: a cell has a line break in it, so check its quotes\n",
+    }
+  })
+}
+
+test "a stray quote in a heading is refused if it encloses a row" with scenarios {
+  file = """
+    time,user,event,campaign,amount,"note
+    2026-03-01,ann,purchase,,10.00,a screen of 6"
+    2026-03-02,ann,purchase,,10.00,gift
+    """
+  with_files(mixed_policy, "{file}\n", () => {
+    expect run_command("totals policy events") == CommandResult {
+      exit_code: 1,
+      stderr: "credit: events: line 1: a heading runs on into an event's row, so check its quotes\n",
     }
   })
 }

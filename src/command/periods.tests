@@ -5,7 +5,7 @@ import server/scenarios { CommandResult, run_command }
 import ../model { Era, Tick }
 import ../model_reports { ReportName }
 import ./harness { example_policy, expect_report, header, with_files }
-import ./policies { campaign, feed_policy, policy_of }
+import ./policies { campaign, feed_policy, mixed_policy, policy_of }
 
 const period_policy = policy_of("10d", [
   campaign("search", "Findr", "'new_fee': '2.00', 'revenue_share': 10"),
@@ -93,6 +93,32 @@ test "a period's charges" with scenarios {
     """)
 }
 
+test "a period's charges have earlier users' lapses, and what's left of the month's cap"
+    with scenarios {
+  expect_report(
+    "charges --from 2026-04-15",
+    mixed_policy,
+    """
+      2026-03-01,cy,click,search,
+      2026-03-16,cy,click,search,
+      2026-03-17,cy,install,,
+      2026-04-01,ann,click,feed,
+      2026-04-02,ann,install,,
+      2026-04-03,ann,purchase,,10.00
+      2026-04-20,ann,purchase,,20.00
+      2026-05-01,ann,purchase,,20.00
+      """,
+    """
+      From 2026-04-15T00:00:00Z to 2026-05-01T00:00:00Z
+
+      time                  user  campaign  network  for       price  owed  status
+      2026-04-16T00:00:00Z  cy    search    Findr    new        3.00  0.00  waived
+      2026-04-20T00:00:00Z  ann   feed      Chatter  purchase   2.00  0.50  capped
+      2026-05-01T00:00:00Z  ann   feed      Chatter  purchase   2.00  2.00  due
+      """,
+  )
+}
+
 test "a statement can begin in the middle of a month" with scenarios {
   expect_report(
     "statement --from 2026-04-15",
@@ -159,6 +185,26 @@ test "a date in --at takes in its whole day" with scenarios {
       month    network  claimed  new  won back  revenue  owed
       2026-04  Chatter        1    1         0    14.99  4.00
       (all)                   1    1         0    14.99  4.00
+      """,
+  )
+}
+
+test "events after --at are left out, even an ad for an unknown campaign" with scenarios {
+  expect_report(
+    "users --at 2026-03-01",
+    mixed_policy,
+    """
+      2026-01-01,ann,click,feed,
+      2026-01-02,ann,install,,
+      2026-03-01T12:00:00Z,ann,view,video,
+      2026-03-02,ann,click,radio,
+      2026-03-02,bob,install,,
+      """,
+    """
+      As of 2026-03-01T23:59:59.999999Z
+
+      user  stage    credit  can change  front runner
+      ann   dormant  feed    on return   video until 2026-03-02T12:00:00Z
       """,
   )
 }

@@ -20,3 +20,14 @@ pub fn policy_of(inactivity: Str, campaigns: [Text]) -> Text {
 pub const feed_policy = policy_of("30d", [
   campaign("feed", "Chatter", "'new_fee': '2.50', 'win_back_fee': '1.00', 'revenue_share': 10"),
 ])
+
+// No two of these campaigns have the same windows, priority and prices.
+pub const mixed_policy = policy_of("30d", [
+  campaign("search", "Findr", "'new_fee': '3.00'", view_window: "0s"),
+  campaign(
+    "feed",
+    "Chatter",
+    "'new_fee': '2.50', 'win_back_fee': '1.00', 'revenue_share': 10, 'monthly_cap': '4.00'",
+  ),
+  campaign("video", "Reelio", "'priority': 1"),
+])

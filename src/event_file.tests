@@ -68,6 +68,12 @@ test "a column that's used can't be repeated" {
   expect complaint("id,id,{name},{header}").contains("two columns have the same name")
 }
 
+test "the first bad row is reported, but bad quoting comes first if headings repeat" {
+  rows = "1,2,1970-01-01,,install,,\n1,2,1970-01-01,a\"b,install,,\n"
+  expect parse("id,note,{header}{rows}") fails BadRow { line: 2, mistake: :no_user }
+  expect parse("id,ID,{header}{rows}") fails csv.ParseError { line: 3, kind: :bare_quote }
+}
+
 test "a name is read whole, and without the spaces around it" (inner: Text, padding: Padding) {
   middle = on_one_line(inner)
   (user, campaign) = ("0Ü{middle}-6D92078A-8246-4BA4-AE5B-76104861E7DC", "Été {middle}0")

@@ -54,6 +54,23 @@ test "the statement refuses a network named (none) even if it would have no row"
   })
 }
 
+test "of several mistakes, the first to be reported is in the policy, then a row, then --from"
+    with scenarios {
+  terms = policy_of("30d", [campaign("(all)", "(none)")])
+  rows = "2026-03-01,ann,click,radio,\n"
+  command = "statement policy events --from 2026-04-01"
+  with_files(terms, header + rows + "2026-03-01,,install,,\n", () => {
+    expect run_command("statement policy x").stderr.contains("no such file")
+    expect run_command(command).stderr.contains("a campaign can't be named (all)")
+    write_file("policy", policy_of("30d", [campaign("a", "(none)")]))
+    expect run_command(command).stderr.contains("a network can't be named (none)")
+    write_file("policy", example_policy)
+    expect run_command(command).stderr.contains("line 3: the user is missing")
+    write_file("events", header + rows)
+    expect run_command(command).stderr.contains("--from is later")
+  })
+}
+
 test "a wrong command line or a missing file exits with 2" with scenarios {
   with_files(example_policy, example_events, () => {
     expect run_command("totals policy x")

@@ -144,6 +144,19 @@ test "a no-break space after an id doesn't make a reinstall new" with scenarios 
   })
 }
 
+test "a direction mark makes another user, and CSV can put a quote mark inside a name"
+    with scenarios {
+  rows = """
+    2026-03-01,ann,install,,
+    2026-03-01,ann\u{200e},install,,
+    2026-03-01,iOS;-brand,install,,
+    """
+  with_files(example_policy, header + rows, () => {
+    expect csv.rows(run_command("users policy events --csv").stdout, ',')[1..].map(row => row[0])
+      == ["ann", "ann\u{200e}", "iOS;'-brand"]
+  })
+}
+
 test "purchases in two currencies are refused, even outside the period" with scenarios {
   file = """
     time,user,event,campaign,amount,currency

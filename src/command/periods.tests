@@ -74,6 +74,25 @@ test "a period's claims are the ads in it" with scenarios {
     """)
 }
 
+test "an ad that's rejected after its period ends is in no period's rejected ads" with scenarios {
+  rows = """
+    2026-03-30,ann,click,search,
+    2026-04-01,ann,click,feed,
+    2026-04-02,ann,install,,
+    """
+  with_files(period_policy, header + rows, () => {
+    (period, rejected) = each(
+      ("--from 2026-03-01 --at 2026-03-31", "0"),
+      ("--from 2026-04-01 --at 2026-04-30", "0"),
+      ("--from 2026-03-01 --at 2026-04-30", "1"),
+    )
+    expect csv.rows(run_command("totals policy events {period} --csv").stdout, ',')[1][5]
+      == rejected
+    expect run_command("claims policy events {period}").stdout.contains("feed has a later ad")
+      == (rejected == "1")
+  })
+}
+
 test "a period's turns" with scenarios {
   expect_report("turns --from 2026-04-01 --at 2026-04-19 --csv", period_policy, period_events, """
     user,time,stage,credit

@@ -4,12 +4,13 @@ import io
 import system
 import ./charges { OwedTooLarge }
 import ./credit { Report }
-import ./event_file { When }
+import ./event_file
 import ./journey { UnknownCampaign }
 import ./periods { Period, StartTooLate }
 import ./policy { Policy }
 import ./sheets { Sheet }
 import ./statement
+import ./times { When }
 import ./totals { RevenueTooLarge }
 
 // Says which campaign gets credit for each app user, and why the others don't.
@@ -87,7 +88,7 @@ fn render(command: Command) -> Text {
     else log.max_by(event => event.at)?.at
     else fail Failure.bad_input("events: there are none, so give a time with --at")
   period: Period = if options.from is some(from) { :since(from.start()) } else { :all_time }
-  end = When.instant(as_of)
+  end = times.format(as_of)
   report = credit.replay_for(terms, log, period, as_of) catch e {
     fail Failure.bad_input(match e {
       StartTooLate(_) => fail Failure.bad_option("--from is later than the report's time, {end}")
@@ -106,7 +107,7 @@ fn render(command: Command) -> Text {
 
   if options.csv { return sheet.to_csv() }
   title = if period is :since(start) {
-    "From {When.instant(start)} to {end}"
+    "From {times.format(start)} to {end}"
   } else {
     "As of {end}"
   }

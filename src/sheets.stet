@@ -5,11 +5,11 @@ import unicode { Align }
 import ./charges { Charge, Item }
 import ./contest { Ad, Defeat, Ruling }
 import ./credit { Report, User }
-import ./event_file { When }
 import ./journey { Journey, Stage }
 import ./periods { Period }
 import ./policy { Policy, Span }
 import ./statement { Figures, Statement }
+import ./times
 import ./totals { Total }
 
 type Column { heading: Text, align: Align }
@@ -32,7 +32,7 @@ fn time_cell(moment: Moment) -> Text {
   if time.Timestamp.of(moment).moment() < moment {
     "after the year 9999"
   } else {
-    "{When.instant(moment)}"
+    times.format(moment)
   }
 }
 

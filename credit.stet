@@ -11,6 +11,8 @@ import ./src/charges as charging
 import ./src/contest
 import ./src/credit as replaying
 import ./src/event_file
+import ./src/event_row
+import ./src/event_table
 import ./src/events
 import ./src/journey
 import ./src/months
@@ -58,9 +60,9 @@ pub type Figures = statements.Figures
 pub type Month = months.Month
 
 // Why input is refused.
-pub type BadRow = event_file.BadRow
-pub type Mistake = event_file.Mistake
-pub type MissingColumn = event_file.MissingColumn
+pub type BadRow = event_row.BadRow
+pub type Mistake = event_row.Mistake
+pub type MissingColumn = event_table.MissingColumn
 pub type UnknownCampaign = journey.UnknownCampaign
 pub type RevenueTooLarge = totals.RevenueTooLarge
 pub type OwedTooLarge = charging.OwedTooLarge

@@ -1,5 +1,8 @@
 import random
 import ./credit
+import ./event_row { Kind }
+import ./event_table { MissingColumn }
+import ./events { Money }
 import ./samples { Padding, day, on, on_one_line, sample_policy }
 
 const header = "time,user,event,campaign,amount\n"

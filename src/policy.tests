@@ -1,5 +1,6 @@
 import csv
 import ./event_file
+import ./event_row { BadRow }
 import ./samples { Padding, on, on_one_line }
 
 const sample = """
@@ -72,7 +73,7 @@ test "an event can name any one-line campaign that a policy can" (core: Text, pa
     if listed == on_one_line(listed) {
       expect event_file.parse(text) == [on(0, :click(listed))]
     } else {
-      expect event_file.parse(text) fails event_file.BadRow { line: 2, mistake: :line_break }
+      expect event_file.parse(text) fails BadRow { line: 2, mistake: :line_break }
     }
   }
 }

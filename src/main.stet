@@ -5,6 +5,7 @@ import system
 import ./charges { OwedTooLarge }
 import ./credit { Report }
 import ./event_file
+import ./events { Event }
 import ./journey { UnknownCampaign }
 import ./periods { Period, StartTooLate }
 import ./policy { Policy }
@@ -56,63 +57,95 @@ fn read_text(file: cli.File) -> Text {
   io.read_text(file.path()) catch e { fail Failure.read_failed("{e}") }
 }
 
+fn parse_policy(text: Str) -> Policy {
+  policy.parse(text) catch e { fail Failure.bad_input("policy: {e}") }
+}
+
+fn parse_events(text: Str) -> List<Event> {
+  event_file.parse(text) catch e { fail Failure.bad_input("events: {e}") }
+}
+
+// Only the statement puts a label in its column of networks.
+fn Command.network_labels(self) -> List<Str> {
+  if self is :statement(_) { [sheets.no_campaign] } else { [] }
+}
+
+// A campaign or a network that's named like one of the report's labels couldn't be told from it.
+fn refuse_reserved_names(command: Command, terms: Policy) {
+  for label in sheets.campaign_labels {
+    if terms.campaigns.has(label) {
+      fail Failure.bad_input("policy: a campaign can't be named {label}")
+    }
+  }
+
+  for label in command.network_labels() {
+    if terms.campaigns.any((_, campaign) => campaign.network == label) {
+      fail Failure.bad_input("policy: a network can't be named {label}")
+    }
+  }
+}
+
+fn Options.period(self) -> Period {
+  if @from is some(from) { :since(from.start()) } else { :all_time }
+}
+
+fn Options.report_time(self, log: [Event]) -> Moment {
+  @at.map(at => at.end())
+    else log.max_by(event => event.at)?.at
+    else fail Failure.bad_input("events: there are none, so give a time with --at")
+}
+
+fn replay(terms: Policy, log: [Event], period: Period, as_of: Moment) -> Report {
+  credit.replay_for(terms, log, period, as_of) catch e {
+    match e {
+      StartTooLate(_) =>
+        fail Failure.bad_option("--from is later than the report's time, {times.format(as_of)}")
+      UnknownCampaign(unknown) =>
+        fail Failure.bad_input("events: the policy has no campaign named \"{unknown.name}\"")
+      RevenueTooLarge(_) =>
+        fail Failure.bad_input("events: the purchases add up to more than can be counted")
+    }
+  }
+}
+
 fn sheet_for(command: Command, terms: Policy, report: Report, period: Period) -> Sheet {
-  match command {
-    :totals(_) => sheets.totals_sheet(terms, report)
-    :users(_) => sheets.users_sheet(report.users, period)
-    :claims(_) => sheets.claims_sheet(terms, report.users, period)
-    :turns(_) => sheets.turns_sheet(report.users, period)
-    :purchases(_) => sheets.purchases_sheet(report.users, period)
-    :charges(_) => sheets.charges_sheet(terms, charges.list_for(terms, report.users, period))
-    :statement(_) => sheets.statement_sheet(statement.draw_up(terms, report.users, period))
+  {
+    match command {
+      :totals(_) => sheets.totals_sheet(terms, report)
+      :users(_) => sheets.users_sheet(report.users, period)
+      :claims(_) => sheets.claims_sheet(terms, report.users, period)
+      :turns(_) => sheets.turns_sheet(report.users, period)
+      :purchases(_) => sheets.purchases_sheet(report.users, period)
+      :charges(_) => sheets.charges_sheet(terms, charges.list_for(terms, report.users, period))
+      :statement(_) => sheets.statement_sheet(statement.draw_up(terms, report.users, period))
+    }
+  } catch e {
+    match e {
+      OwedTooLarge(_) => fail Failure.bad_input("the charges add up to more than can be counted")
+      RevenueTooLarge(_) => panic("the replay has added up the same purchases")
+    }
+  }
+}
+
+fn title(period: Period, as_of: Moment) -> Text {
+  match period {
+    :all_time => "As of {times.format(as_of)}"
+    :since(start) => "From {times.format(start)} to {times.format(as_of)}"
   }
 }
 
 fn render(command: Command) -> Text {
   options = command.options()
   (policy_text, events_text) = (read_text(options.policy), read_text(options.events))
-  terms = policy.parse(policy_text) catch e { fail Failure.bad_input("policy: {e}") }
-  for label in sheets.labels {
-    if terms.campaigns.has(label) {
-      fail Failure.bad_input("policy: a campaign can't be named {label}")
-    }
-  }
+  terms = parse_policy(policy_text)
+  refuse_reserved_names(command, terms)
+  log = parse_events(events_text)
+  (period, as_of) = (options.period(), options.report_time(log))
 
-  if command is :statement(_)
-      and terms.campaigns.any((_, each) => each.network == sheets.no_campaign) {
-    fail Failure.bad_input("policy: a network can't be named {sheets.no_campaign}")
-  }
-
-  log = event_file.parse(events_text) catch e { fail Failure.bad_input("events: {e}") }
-  as_of = options.at.map(at => at.end())
-    else log.max_by(event => event.at)?.at
-    else fail Failure.bad_input("events: there are none, so give a time with --at")
-  period: Period = if options.from is some(from) { :since(from.start()) } else { :all_time }
-  end = times.format(as_of)
-  report = credit.replay_for(terms, log, period, as_of) catch e {
-    fail Failure.bad_input(match e {
-      StartTooLate(_) => fail Failure.bad_option("--from is later than the report's time, {end}")
-      UnknownCampaign(unknown) => "events: the policy has no campaign named \"{unknown.name}\""
-      RevenueTooLarge(_) => "events: the purchases add up to more than can be counted"
-    })
-  }
-
-  // This is apart from the replay, so that the events are freed before the sheet is made.
-  sheet = sheet_for(command, terms, report, period) catch e {
-    match e {
-      OwedTooLarge(_) => fail Failure.bad_input("the charges add up to more than can be counted")
-      RevenueTooLarge(_) => panic("the same purchases were just added up")
-    }
-  }
-
-  if options.csv { return sheet.to_csv() }
-  title = if period is :since(start) {
-    "From {times.format(start)} to {end}"
-  } else {
-    "As of {end}"
-  }
-
-  "{title}\n\n" + sheet.to_table()
+  // These are two statements, so that the events are freed before the sheet is made.
+  report = replay(terms, log, period, as_of)
+  sheet = sheet_for(command, terms, report, period)
+  if options.csv { sheet.to_csv() } else { "{title(period, as_of)}\n\n" + sheet.to_table() }
 }
 
 fn run(command: Command) {

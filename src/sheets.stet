@@ -22,8 +22,8 @@ fn numbers(heading: Str) -> Column { Column { heading, align: :right } }
 pub const no_campaign: Str = "(none)"
 const all_campaigns: Str = "(all)"
 
-// A campaign with one of these names couldn't be told from the row that has it as a label.
-pub const labels = [no_campaign, all_campaigns]
+// What a sheet may show in place of a campaign's name.
+pub const campaign_labels = [no_campaign, all_campaigns]
 
 fn credit_cell(campaign: Text?) -> Text { campaign else no_campaign }
 

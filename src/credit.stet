@@ -60,6 +60,7 @@ pub spec fn is_total_of(overall: Total, users: [User], period: Period) -> Bool {
     and overall.revenue.units == users.sum(user => user.journey.cents_in(period))
 }
 
+// Whether the overall total and each campaign's are what these users add to them in the period.
 spec fn are_totals_of(all: Totals, users: [User], period: Period) -> Bool {
   is_total_of(all.overall, users, period) and every credit: Text? {
     every figure: Figure {
@@ -84,17 +85,9 @@ pub fn replay(policy: Policy, log: [Event], as_of: Moment) -> Report {
     result.totals.overall.revenue.units == counted.sum(event => event.cents())
   }
 
-  claim if succeeds { is_total_of(result.totals.overall, result.users, :all_time) }
-
   // A campaign's revenue is that of the purchases that are credited to it, and its counts are
   // those of its users' turns, verdicts and purchases.
-  claim if succeeds {
-    every credit: Text? {
-      every figure: Figure {
-        result.totals.of(credit).figure(figure) == shares(result.users, :all_time, credit, figure)
-      }
-    }
-  }
+  claim if succeeds { are_totals_of(result.totals, result.users, :all_time) }
 
   // Each user's turns, spending and ads are borne out by that user's own events.
   claim if succeeds {
@@ -118,20 +111,14 @@ pub fn replay(policy: Policy, log: [Event], as_of: Moment) -> Report {
       is_sound(history_of(policy, log, as_of, user.id), user.journey)
     }
 
-    invariant is_total_of(all.overall, users, :all_time)
+    invariant are_totals_of(all, users, :all_time)
     invariant users.size <= histories.size
       and all.overall.revenue.units == cents_so_far(histories, users.size)
-    invariant every credit: Text? {
-      every figure: Figure {
-        all.of(credit).figure(figure) == shares(users, :all_time, credit, figure)
-      }
-    }
 
     followed = journey.follow(policy, history, as_of)
     prove identical(history, past.filter(event => event.user == id))
     prove identical(History { policy, events: history, as_of }, history_of(policy, log, as_of, id))
     proof revenue_only_grows(histories, users.size)
-    proof all_time_has_all_revenue(followed)
     all.add_user(followed, :all_time)
     users.push(User { id, journey: followed })
   }
@@ -154,9 +141,13 @@ pub fn replay_for(policy: Policy, log: [Event], period: Period, as_of: Moment) -
   claim if succeeds { are_totals_of(result.totals, result.users, period) }
 
   if not period.has(as_of) { fail StartTooLate {} }
-  var report = replay(policy, log, as_of)
-  if period is :since(_) { report.totals = totals_for(report.users, period) }
-  report
+
+  // The totals for all time are needed even for a period. Adding them up is what refuses revenue
+  // that doesn't fit, wherever it falls, and so shows that the period's part of it does fit.
+  whole = replay(policy, log, as_of)
+  if period is :all_time { return whole }
+  in_period = totals_for(whole.users, period)
+  Report { users: whole.users, totals: in_period }
 }
 
 fn totals_for(users: [User], period: Period) -> Totals {

@@ -82,7 +82,7 @@ pub spec fn Journey.times_in(self, stage: Stage, period: Period) -> Int {
   @turns.count(turn => period.has(turn.at) and turn.stage == stage)
 }
 
-pub spec fn Journey.cents(self) -> Int { @purchases.sum(purchase => purchase.amount.units) }
+pub spec fn Journey.cents(self) -> Int { @cents_in(:all_time) }
 
 pub spec fn Journey.cents_in(self, period: Period) -> Int {
   @purchases.sum(purchase => purchase.cents_in(period))

@@ -40,10 +40,6 @@ proof fn revenue_only_grows(histories: Map<Text, List<Event>>, done: Int) {
   claim cents_so_far(histories, done + 1) <= cents_so_far(histories, histories.size)
 }
 
-proof fn all_time_has_all_revenue(followed: Journey) {
-  claim followed.cents_in(:all_time) == followed.cents()
-}
-
 proof fn everyone_is_listed(
   histories: Map<Text, List<Event>>,
   log: [Event],

@@ -108,7 +108,7 @@ fn replay(terms: Policy, log: [Event], period: Period, as_of: Moment) -> Report 
   }
 }
 
-fn sheet_for(command: Command, terms: Policy, report: Report, period: Period) -> Sheet {
+fn sheet_for(command: Command, terms: Policy, take report: Report, period: Period) -> Sheet {
   {
     match command {
       :totals(_) => sheets.totals_sheet(terms, report)

@@ -1,4 +1,4 @@
-// Picks one period's rows out of a replay, for the library's callers.
+// Picks one period's rows out of a replay, for both the library's report and the command's sheets.
 import ./contest { Ruling }
 import ./credit { User }
 import ./events { Event }
@@ -18,12 +18,45 @@ pub data PeriodReport {
 }
 
 pub fn replay(policy: Policy, log: [Event], period: Period, as_of: Moment) -> PeriodReport {
-  var report = credit.replay_for(policy, log, period, as_of)
-  claims =
-    report.users.flat_map(user => user.journey.rulings_in(period).map(each => (user.id, each)))
-  turns = report.users.flat_map(user => user.journey.turns_in(period).map(each => (user.id, each)))
-  purchases =
-    report.users.flat_map(user => user.journey.purchases_in(period).map(each => (user.id, each)))
-  report.users.retain(user => user.journey.has_event_in(period))
-  PeriodReport { totals: report.totals, users: report.users, claims, turns, purchases }
+  report = credit.replay_for(policy, log, period, as_of)
+  claims = claim_rows(report.users, period, (user, rulings) => rulings.map(each => (user.id, each)))
+  turns = turn_rows(report.users, period, (user, turn) => (user.id, turn))
+  purchases = purchase_rows(report.users, period, (user, purchase) => (user.id, purchase))
+  PeriodReport {
+    totals: report.totals,
+    users: users_in(report.users, period),
+    claims,
+    turns,
+    purchases,
+  }
+}
+
+pub fn users_in(take users: List<User>, period: Period) -> List<User> {
+  users.retain(user => user.journey.has_event_in(period))
+  users
+}
+
+// `to_rows` gets a user's rulings together, since what's said of one ad can depend on the others.
+pub fn claim_rows<Row: Owned>(
+  users: [User],
+  period: Period,
+  to_rows: fn(User, [Ruling]) -> List<Row>,
+) -> List<Row> {
+  users.flat_map(user => to_rows(user, user.journey.rulings_in(period)))
+}
+
+pub fn turn_rows<Row: Owned>(
+  users: [User],
+  period: Period,
+  to_row: fn(User, Turn) -> Row,
+) -> List<Row> {
+  users.flat_map(user => user.journey.turns_in(period).map(turn => to_row(user, turn)))
+}
+
+pub fn purchase_rows<Row: Owned>(
+  users: [User],
+  period: Period,
+  to_row: fn(User, Purchase) -> Row,
+) -> List<Row> {
+  users.flat_map(user => user.journey.purchases_in(period).map(purchase => to_row(user, purchase)))
 }

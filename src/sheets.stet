@@ -6,6 +6,7 @@ import ./charges { Charge, Item }
 import ./contest { Ad, Defeat, Ruling }
 import ./credit { Report, User }
 import ./journey { Journey, Stage }
+import ./period_report
 import ./periods { Period }
 import ./policy { Policy, Span }
 import ./statement { Figures, Statement }
@@ -80,7 +81,7 @@ fn total_cells(name: Str, network: Str, total: Total) -> List<Text> {
   ]
 }
 
-pub fn users_sheet(users: [User], period: Period) -> Sheet {
+pub fn users_sheet(take users: List<User>, period: Period) -> Sheet {
   Sheet {
     columns: [
       words("user"),
@@ -89,11 +90,7 @@ pub fn users_sheet(users: [User], period: Period) -> Sheet {
       words("can change"),
       words("front runner"),
     ],
-    rows: users.filter_map(user => if user.journey.has_event_in(period) {
-      user_cells(user)
-    } else {
-      none
-    }),
+    rows: period_report.users_in(users, period).map(user_cells),
   }
 }
 
@@ -120,24 +117,24 @@ fn next_change(followed: Journey) -> Text {
 pub fn turns_sheet(users: [User], period: Period) -> Sheet {
   Sheet {
     columns: [words("user"), words("time"), words("stage"), words("credit")],
-    rows: users.flat_map(user => user.journey.turns_in(period).map(turn => [
+    rows: period_report.turn_rows(users, period, (user, turn) => [
       user.id,
       time_cell(turn.at),
       stage_cell(turn.stage),
       credit_cell(turn.credit),
-    ])),
+    ]),
   }
 }
 
 pub fn purchases_sheet(users: [User], period: Period) -> Sheet {
   Sheet {
     columns: [words("user"), words("time"), numbers("amount"), words("credit")],
-    rows: users.flat_map(user => user.journey.purchases_in(period).map(purchase => [
+    rows: period_report.purchase_rows(users, period, (user, purchase) => [
       user.id,
       time_cell(purchase.at),
       "{purchase.amount}",
       credit_cell(purchase.credit),
-    ])),
+    ]),
   }
 }
 
@@ -152,12 +149,16 @@ pub fn claims_sheet(policy: Policy, users: [User], period: Period) -> Sheet {
       words("verdict"),
       words("reason"),
     ],
-    rows: users.flat_map(user => claim_rows(policy, user, period)),
+    rows: period_report.claim_rows(
+      users,
+      period,
+      (user, rulings) => claims_of(policy, user, rulings),
+    ),
   }
 }
 
-fn claim_rows(policy: Policy, user: User, period: Period) -> List<List<Text>> {
-  (rulings, leader) = (user.journey.rulings_in(period), user.journey.front_runner())
+fn claims_of(policy: Policy, user: User, rulings: [Ruling]) -> List<List<Text>> {
+  leader = user.journey.front_runner()
 
   // Of two equal ads, only the first would win.
   lead = rulings.find_where(ruling => ruling.ad == leader)

@@ -1,4 +1,5 @@
-// The library's entry point: replays everyone's events under a policy.
+// Replays everyone's events under a policy, and adds up the totals. Other projects reach this
+// through credit.stet at the project's top.
 
 must only panic explicitly
 
@@ -50,8 +51,9 @@ pub spec fn lists_everyone(users: [User], log: [Event]) -> Bool {
     and every i in 1..users.size { users[i - 1].id < users[i].id }
 }
 
-pub spec fn shares(users: [User], period: Period, credit: Text?, figure: Figure) -> Int {
-  users.sum(user => totals.share(user.journey, period, credit, figure))
+// What all the users add to a figure of a campaign's total.
+pub spec fn contributions(users: [User], period: Period, credit: Text?, figure: Figure) -> Int {
+  users.sum(user => totals.contribution(user.journey, period, credit, figure))
 }
 
 pub spec fn is_total_of(overall: Total, users: [User], period: Period) -> Bool {
@@ -64,7 +66,7 @@ pub spec fn is_total_of(overall: Total, users: [User], period: Period) -> Bool {
 spec fn are_totals_of(all: Totals, users: [User], period: Period) -> Bool {
   is_total_of(all.overall, users, period) and every credit: Text? {
     every figure: Figure {
-      all.of(credit).figure(figure) == shares(users, period, credit, figure)
+      all.of(credit).figure(figure) == contributions(users, period, credit, figure)
     }
   }
 }

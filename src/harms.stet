@@ -1,5 +1,7 @@
-// What must never happen in a report. These are worded on the rows that `replay` is given, without
-// rules.stet's account of eligibility, rank and stages, so a mistake there can't excuse the code.
+// What must never happen to a user's credit, to a bill, or to a report on one period, in that
+// order. These are worded on the events that go in and the rows that come out. They don't use
+// rules.stet's account of eligibility, rank and stages, or charge_rules.stet's account of caps, so
+// a mistake there can't excuse the code.
 part proofs/harms, proofs/periods
 
 import ./charges
@@ -12,7 +14,7 @@ import ./periods { Period }
 import ./policy { Policy }
 import ./rules { History, ad_of, turn_at }
 import ./statement
-import ./totals { Figure, share }
+import ./totals { Figure, contribution }
 
 spec fn is_open_click(policy: Policy, event: Event, campaign: Str, at: Moment) -> Bool {
   terms = policy.campaigns.get(campaign) else return false
@@ -289,8 +291,8 @@ pub proof fn no_early_start_loses_a_row(
   // So the user adds as much to each campaign's totals.
   claim every campaign: Text? {
     every figure: Figure {
-      share(user.journey, :since(from), campaign, figure)
-        == share(user.journey, :all_time, campaign, figure)
+      contribution(user.journey, :since(from), campaign, figure)
+        == contribution(user.journey, :all_time, campaign, figure)
     }
   }
 

@@ -68,7 +68,7 @@ pub fn Rules.time_of(self, tick: Int) -> Int { @era.micros + tick * @scale.micro
 
 pub fn Rules.network(self, campaign: Name) -> Text { "net-{@terms[Int(campaign)].network.name}" }
 
-pub fn Rules.period(self) -> Int { @inactivity * @scale.micros }
+pub fn Rules.inactivity_micros(self) -> Int { @inactivity * @scale.micros }
 
 pub fn Rules.window(self, ad: Row) -> Int {
   terms = @terms[Int(ad.campaign)]
@@ -108,10 +108,10 @@ fn Model.use_before(self, at: Int) -> Int? {
   @rows.filter(row => not row.is_ad() and row.at < at).map(row => row.at).max()
 }
 
-// Whether they're out of the app just before then: never in it, or away for the whole period.
+// Whether they're out of the app just before then: never in it, or away long enough to be dormant.
 fn Model.is_away(self, at: Int) -> Bool {
   last = @use_before(at) else return true
-  at - last >= @rules.period()
+  at - last >= @rules.inactivity_micros()
 }
 
 fn Model.arrival(self, at: Int) -> Stage? {
@@ -149,10 +149,11 @@ pub fn Model.credit_at(self, at: Int) -> Text? {
 
 pub fn Model.turns(self) -> List<Turn> {
   var turns = List<Turn>()
-  var times = (@rows.map(row => row.at) + @rows.map(row => row.at + @rules.period())).sorted()
+  var times =
+    (@rows.map(row => row.at) + @rows.map(row => row.at + @rules.inactivity_micros())).sorted()
   times.dedup()
   for n in times.filter(at => at <= @now) {
-    if @use_before(n) == n - @rules.period() {
+    if @use_before(n) == n - @rules.inactivity_micros() {
       turns.push(Turn { at: moment(n), stage: :dormant, credit: @credit_at(n - 1) })
     }
 
@@ -207,7 +208,7 @@ pub fn Model.purchases(self, from: Int? = none) -> List<(Int, Text?)> {
     .map(row => (Int(row.cents), @credit_at(row.at)))
 }
 
-pub fn Model.dormant_from(self) -> Int? { (try @use_before(@now + 1)) + @rules.period() }
+pub fn Model.dormant_from(self) -> Int? { (try @use_before(@now + 1)) + @rules.inactivity_micros() }
 
 // The ad that would win if the user installed the app now.
 pub fn Model.front_runner(self) -> Row? {

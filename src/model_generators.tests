@@ -47,6 +47,6 @@ pub fn respelled(rows: [Row], seed: u32) -> List<Row> {
 // a microsecond to one side.
 pub fn some_start(rules: Rules, rows: [Row], now: Int, seed: u32) -> Int {
   var rng = random.new(~seed)
-  at = rows[rng.below(rows.size)].at + rng.below(2) * rules.period()
+  at = rows[rng.below(rows.size)].at + rng.below(2) * rules.inactivity_micros()
   min(at + rng.below(3) - 1, now)
 }

@@ -17,11 +17,11 @@ pub data Figures {
   owed: Price = 0,
 }
 
-// Names one of those figures, so that a claim can cover them all.
-pub type Column = claimed | new_users | win_backs | revenue | owed
+// Names one of those fields, so that a claim can cover them all, as totals.Figure does for a Total.
+pub type Figure = claimed | new_users | win_backs | revenue | owed
 
-internal spec fn Figures.of(self, column: Column) -> Int {
-  match column {
+internal spec fn Figures.figure(self, figure: Figure) -> Int {
+  match figure {
     :claimed => @claimed
     :new_users => @new_users
     :win_backs => @win_backs
@@ -36,8 +36,8 @@ pub data Line { month: Month, network: Text?, figures: Figures }
 // The lines go by month, and then by network with none last. No line is all zeros.
 pub data Statement { lines: List<Line>, overall: Figures }
 
-pub spec fn sum_of(lines: [Line], column: Column) -> Int {
-  lines.sum(line => line.figures.of(column))
+pub spec fn sum_of(lines: [Line], figure: Figure) -> Int {
+  lines.sum(line => line.figures.figure(figure))
 }
 
 fn Line.order(self) -> (Month, Bool, Str) {
@@ -47,7 +47,9 @@ fn Line.order(self) -> (Month, Bool, Str) {
 // The users were replayed under this policy.
 pub fn draw_up(policy: Policy, users: [User], period: Period) -> Statement {
   claim if succeeds {
-    every column: Column { result.overall.of(column) == sum_of(result.lines, column) }
+    every figure: Figure {
+      result.overall.figure(figure) == sum_of(result.lines, figure)
+    }
   }
 
   claim if succeeds {
@@ -87,8 +89,8 @@ fn entry(policy: Policy, at: Moment, credit: Text?, figures: Figures) -> Line {
 }
 
 fn debt_entries(policy: Policy, all: [Charge]) -> List<Line> {
-  claim every column: Column {
-    sum_of(result, column) == if column is :owed { all.sum(charge => charge.owed.units) } else { 0 }
+  claim every figure: Figure {
+    sum_of(result, figure) == if figure is :owed { all.sum(charge => charge.owed.units) } else { 0 }
   }
 
   all.map(charge => entry(policy, charge.at, charge.campaign, Figures { owed: charge.owed }))
@@ -115,7 +117,7 @@ fn entries_for(policy: Policy, user: Journey, period: Period) -> List<Line> {
 // A network claims a turn once, however many eligible ads it had there. The ads may be from before
 // the period.
 fn claim_entries(policy: Policy, rulings: [Ruling], period: Period) -> List<Line> {
-  claim every column: Column { column is :claimed or sum_of(result, column) == 0 }
+  claim every figure: Figure { figure is :claimed or sum_of(result, figure) == 0 }
 
   var claims = Set<(Moment, Text)>()
   for ruling in rulings {
@@ -133,17 +135,17 @@ fn claim_entries(policy: Policy, rulings: [Ruling], period: Period) -> List<Line
 
 fn add_up(entries: [Line]) -> Statement {
   claim if succeeds {
-    every column: Column {
-      result.overall.of(column) == sum_of(entries, column)
-        and sum_of(result.lines, column) == sum_of(entries, column)
+    every figure: Figure {
+      result.overall.figure(figure) == sum_of(entries, figure)
+        and sum_of(result.lines, figure) == sum_of(entries, figure)
     }
   }
 
   var sums = Map<(Month, Text?), Figures>(), overall = Figures {}
   for done, each in entries {
-    invariant every column: Column {
-      overall.of(column) == sum_of(entries[..done], column)
-        and overall.of(column) == sums.values().sum(figures => figures.of(column))
+    invariant every figure: Figure {
+      overall.figure(figure) == sum_of(entries[..done], figure)
+        and overall.figure(figure) == sums.values().sum(figures => figures.figure(figure))
     }
 
     key = (each.month, each.network)

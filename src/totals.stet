@@ -14,7 +14,7 @@ pub data Total {
 }
 
 // Names one of a Total's fields, so that a claim can cover them all.
-pub type Figure = new_users | win_backs | users_held | rejected_ads | purchases | cents
+pub type Figure = new_users | win_backs | users_held | rejected_ads | purchases | revenue
 
 internal spec fn Total.figure(self, figure: Figure) -> Int {
   match figure {
@@ -23,7 +23,7 @@ internal spec fn Total.figure(self, figure: Figure) -> Int {
     :users_held => @users_held
     :rejected_ads => @rejected_ads
     :purchases => @purchases
-    :cents => @revenue.units
+    :revenue => @revenue.units
   }
 }
 
@@ -43,7 +43,7 @@ internal fn Totals.new() -> Totals { Totals {} }
 pub fn Totals.of(self, credit: Text?) -> Total { @by_credit.get(credit) else Total {} }
 
 // What one user adds to a figure of a campaign's total.
-pub spec fn share(user: Journey, period: Period, credit: Text?, figure: Figure) -> Int {
+pub spec fn contribution(user: Journey, period: Period, credit: Text?, figure: Figure) -> Int {
   opaque
   from_purchases(user.purchases, period, credit, figure)
     + from_turns(user.turns, period, credit, figure)
@@ -64,7 +64,7 @@ spec fn from_purchases(
 ) -> Int {
   match figure {
     :purchases => purchases.count(each => period.has(each.at) and each.credit == credit)
-    :cents => purchases.sum(each => if each.credit == credit { each.cents_in(period) } else { 0 })
+    :revenue => purchases.sum(each => if each.credit == credit { each.cents_in(period) } else { 0 })
     else => 0
   }
 }
@@ -104,7 +104,7 @@ internal fn Totals.add_user(edit self, user: Journey, period: Period) {
   claim if succeeds {
     every credit: Text? {
       every figure: Figure {
-        @gain(old self, credit, figure) == share(user, period, credit, figure)
+        @gain(old self, credit, figure) == contribution(user, period, credit, figure)
       }
     }
   }

@@ -69,6 +69,7 @@ test "other columns change nothing, whatever they have on one line" (
 test "a column that's used can't be repeated" {
   name = each("time", "user", "event", "campaign", "amount", " Amount")
   expect complaint("id,id,{name},{header}").contains("two columns have the same name")
+  expect parse("{name},{header}a\"b") fails csv.ParseError { line: 1, kind: :duplicate_column }
 }
 
 test "the first bad row is reported, but bad quoting comes first if headings repeat" {

@@ -35,7 +35,7 @@ pub fn EventTable.columns_named(self, name: Str) -> List<Int> {
 
 // Calls `visit` with a reader at each row that isn't blank, from which a Row can be decoded.
 pub fn EventTable.for_each_row<E>(self, visit: fn(csv.Reader) fails E) {
-  numbered: Text? = if @repeats_a_heading() { @copy_with_numbered_headings() } else { none }
+  numbered = if @repeats_a_heading() { @copy_with_numbered_headings() } else { none }
   var reader = csv.named_reader(if numbered is some(text) { text[..] } else { @text }, ',')
   reader.rename_columns(column_name)
   for name in csv.column_names<Row>() {
@@ -59,14 +59,16 @@ fn EventTable.repeats_a_heading(self) -> Bool {
 
 // csv.named_reader refuses a repeated heading, even over a column that nobody reads. So such a file
 // is read from a whole copy, in which the headings that a Row doesn't have are numbered. They keep
-// their text, since a line break in one counts toward the line numbers below it.
-fn EventTable.copy_with_numbered_headings(self) -> Text {
+// their text, since a line break in one counts toward the line numbers below it. Returns none if
+// there are no such headings.
+fn EventTable.copy_with_numbered_headings(self) -> Text? {
   var changes = List<csv.Change>()
   for position, heading in @headings {
     if csv.column_names<Row>().has(column_name(heading)) { continue }
     changes.push(:set(@heading_row, position, "{position} {heading}"))
   }
 
+  if changes.is_empty() { return none }
   csv.with_changes(@text, csv.Writer.for_programs(','), changes) catch csv.MissingRow(_) {
     panic("the headings were just read")
   }
